@@ -1,0 +1,18 @@
+# Notes
+## Open questions
+- **What names a flow?** The spec doesn't say, so a flow is any bytes that the caller chooses, such
+  as a packed 5-tuple. The package doesn't parse packets.
+- **Where does the key come from, and does it outlive a restart?** The caller supplies its 16 bytes,
+  and has to keep them if flows should keep their lanes across a restart. A port's key never changes.
+- **"Existing flows stay where they are" can't hold when a lane comes back,** if the answer depends
+  only on the key, the flow and the lane set. So asking again then returns the lane's own flows to
+  it, and moves no others. Firmware that wants them to stay away has to remember its first answer.
+
+## What must always hold
+1. A flow is only ever sent to a lane that its class allows and that is up.
+2. I'm told that there's no lane exactly when the class has no usable one.
+3. The same key, flow and usable lanes always give the same lane, however the port got that way.
+4. Taking a lane out moves only the flows that were on it, and putting it back undoes just that.
+5. Flows spread evenly, and nobody without the key can aim them at one lane.
+6. No code outside the package can read the key back.
+7. Choosing a lane never allocates or frees memory.
