@@ -1,0 +1,36 @@
+// The secret key, and the hashes that are made with it. Keep this module small, since it's the only
+// code that can read a key.
+//
+// Any change to these hashes moves most of the flows on every port whose firmware is upgraded.
+
+import siphash
+
+sealed Hidden
+
+// The secret that decides which flows go to which lanes. It can't be read back or printed.
+pub type Key { bytes: Hidden<[u8; 16]> }
+
+pub data WrongKeySize { size: Size }
+
+pub WrongKeySize is Shown {
+  fn text(self) -> Text { "a key has 16 bytes, not {@size}" }
+}
+
+// Makes a key from 16 bytes, which have to be unpredictable to anyone who can send traffic.
+pub fn Key.new(bytes: [u8]) -> Key fails WrongKeySize {
+  claim fails == (bytes.size != 16)
+
+  if bytes.size != 16 { fail WrongKeySize { size: bytes.size } }
+  var array = [u8(0); 16]
+  array[..].copy_from(bytes)
+  Key { bytes: Hidden(array) }
+}
+
+// Hashes a flow once, so that the cost of scoring a lane doesn't grow with the flow's size. It's
+// keyed too, or an attacker could search for flows that share a digest, and so a lane.
+internal fn Key.digest(self, flow: [u8]) -> u64 { siphash.siphash(reveal @bytes, flow) }
+
+// Returns a lane's score for the flow that has this digest.
+internal fn Key.score(self, digest: u64, lane: Size) -> u64 {
+  siphash.siphash13(reveal @bytes, digest ^ u64(lane), [])
+}
