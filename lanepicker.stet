@@ -8,3 +8,82 @@ import ./keys
 
 pub type Key = keys.Key
 pub type WrongKeySize = keys.WrongKeySize
+
+const class_count = 64
+
+// A traffic class. It's the top six bits of IPv4's TOS byte, or of IPv6's traffic class.
+pub type Dscp = Int where 0 <= it < class_count
+
+pub data NoSuchLane { lane: Int }
+
+pub NoSuchLane is Shown {
+  fn text(self) -> Text { "the port has no lane {@lane}" }
+}
+
+// One port's lanes, which are numbered from 0. `up` is indexed by lane, and `allowed` by class.
+pub type Picker { key: Key, up: List<Bool>, allowed: List<List<Int>> }
+  claim @allowed.size == class_count
+  claim every lanes in @allowed {
+    every lane in lanes { 0 <= lane < @up.size }
+  }
+
+// Every lane starts up, and a class may use none of them until `set_allowed` says so.
+pub fn Picker.new(key: Key, lane_count: Size) -> Picker {
+  claim identical(result.key, key)
+  claim every lane: Int { result.has_lane(lane) == (0 <= lane < lane_count) }
+  claim every lane: Int { result.is_up(lane) == result.has_lane(lane) }
+  claim every dscp: Dscp, lane: Int { not result.allows(dscp, lane) }
+
+  Picker { key, up: List.filled(lane_count, true), allowed: List.filled(class_count, List<Int>()) }
+}
+
+pub fn Picker.has_lane(self, lane: Int) -> Bool { 0 <= lane < @up.size }
+
+pub fn Picker.is_up(self, lane: Int) -> Bool { @has_lane(lane) and @up[lane] }
+
+pub fn Picker.allows(self, dscp: Dscp, lane: Int) -> Bool { @allowed[dscp].has(lane) }
+
+pub fn Picker.is_usable(self, dscp: Dscp, lane: Int) -> Bool {
+  @allows(dscp, lane) and @is_up(lane)
+}
+
+// Replaces the lanes that a class may use. Their order doesn't matter, and nor do repeats.
+pub fn Picker.set_allowed(edit self, dscp: Dscp, lanes: [Int]) fails NoSuchLane {
+  claim fails == lanes.any(lane => not (old self).has_lane(lane))
+  claim if fails { identical(self, old self) }
+  claim if succeeds {
+    every lane: Int { @allows(dscp, lane) == lanes.has(lane) }
+  }
+
+  claim every other: Dscp, lane: Int {
+    other == dscp or @allows(other, lane) == (old self).allows(other, lane)
+  }
+
+  claim identical(self, Picker { ..old self, allowed: @allowed })
+
+  if lanes.first_where(lane => not @has_lane(lane)) is some(lane) { fail NoSuchLane { lane } }
+  @allowed[dscp] = copy lanes
+}
+
+// Takes a lane out for every class. It's fine if the lane is already down.
+pub fn Picker.take_down(edit self, lane: Int) fails NoSuchLane {
+  claim fails == not (old self).has_lane(lane)
+  claim every each: Int { @is_up(each) == ((old self).is_up(each) and each != lane) }
+  claim identical(self, Picker { ..old self, up: @up }) and @up.size == old @up.size
+
+  if not @has_lane(lane) { fail NoSuchLane { lane } }
+  @up[lane] = false
+}
+
+// Puts a lane back, for the classes that allow it. It's fine if the lane is already up.
+pub fn Picker.bring_up(edit self, lane: Int) fails NoSuchLane {
+  claim fails == not (old self).has_lane(lane)
+  claim every each: Int {
+    @is_up(each) == ((old self).is_up(each) or (succeeds and each == lane))
+  }
+
+  claim identical(self, Picker { ..old self, up: @up }) and @up.size == old @up.size
+
+  if not @has_lane(lane) { fail NoSuchLane { lane } }
+  @up[lane] = true
+}
