@@ -87,3 +87,33 @@ pub fn Picker.bring_up(edit self, lane: Int) fails NoSuchLane {
   if not @has_lane(lane) { fail NoSuchLane { lane } }
   @up[lane] = true
 }
+
+// Returns the lane for a flow, or none if the class has no usable lane. `flow` is any bytes that
+// are the same for all of a flow's packets, such as its addresses, protocol and ports.
+pub fn Picker.pick(self, dscp: Dscp, flow: [u8]) -> Int? {
+  claim if result is some(lane) { @allows(dscp, lane) and @is_up(lane) }
+  claim if result is none {
+    every lane: Int { not @is_usable(dscp, lane) }
+  }
+
+  claim never allocates
+  claim never frees
+  claim terminates
+
+  digest = @key.digest(flow)
+  var best: Int? = none, best_score: u64 = 0
+  for lane in @allowed[dscp] {
+    if not @up[lane] { continue }
+    score = @key.score(digest, lane)
+
+    // A tie goes to the lower lane, so that the order of the list can't affect the answer.
+    if best is some(leader) and (score < best_score or (score == best_score and lane > leader)) {
+      continue
+    }
+
+    best = lane
+    best_score = score
+  }
+
+  best
+}

@@ -1,3 +1,5 @@
+import siphash
+
 const voice: Dscp = 46
 const best_effort: Dscp = 0
 
@@ -42,3 +44,93 @@ test "a lane that the port doesn't have is refused, and nothing changes" {
 
 expect "{NoSuchLane { lane: 8 }}" == "the port has no lane 8"
 expect Dscp.of(63) == 63 and Dscp.of(64) is none and Dscp.of(-1) is none
+
+fn all_lanes(count: Size) -> List<Int> { List.filled_by(count, lane => lane) }
+
+fn voice_picker(lane_count: Size, lanes: [Int]) -> Picker {
+  var picker = Picker.new(test_key(), lane_count)
+  picker.set_allowed(voice, lanes)
+  picker
+}
+
+fn Picker.place_flows(self, count: Size) -> List<Int> {
+  List.filled_by(count, i => @pick(voice, "flow {i}") else panic("voice has a usable lane"))
+}
+
+// The expected lanes came from a separate implementation, in Python.
+test "flows get the same lanes in every release" {
+  expect voice_picker(8, all_lanes(8)).place_flows(12) == [1, 1, 5, 7, 4, 5, 3, 1, 2, 0, 2, 5]
+  expect voice_picker(8, [6, 1, 4]).place_flows(12) == [1, 1, 4, 1, 4, 1, 4, 1, 4, 1, 4, 4]
+
+  wide = voice_picker(1000, all_lanes(1000))
+  expect wide.pick(voice, []) == 450
+  expect wide.pick(voice, List.filled(1500, u8(0xff))) == 520
+}
+
+test "a class whose lanes are all down gets none, though other lanes are up" {
+  var picker = voice_picker(4, [1, 2])
+  picker.set_allowed(best_effort, all_lanes(4))
+  picker.take_down(1)
+  expect picker.pick(voice, "call") == 2
+  picker.take_down(2)
+  expect picker.pick(voice, "call") is none
+  expect picker.pick(best_effort, "call") is some(0 | 3)
+}
+
+test "a class that was given no lanes gets none" {
+  expect voice_picker(4, all_lanes(4)).pick(63, "call") is none
+  expect voice_picker(4, []).pick(voice, "call") is none
+  expect voice_picker(0, []).pick(voice, "call") is none
+}
+
+// There are few lanes and classes, so that steps often name the same ones.
+const model_lane_count = 5
+
+type ModelLane = Int where 0 <= it < model_lane_count
+type ModelClass = Int where 0 <= it < 2
+type Step = allow(ModelClass, List<ModelLane>) | down(ModelLane) | up(ModelLane)
+
+// Plain rendezvous hashing, straight from SipHash: rank the lanes, and take the first.
+fn plain_pick(key: [u8; 16], flow: [u8], lanes: [Int]) -> Int? {
+  digest = siphash.siphash(key, flow)
+  lanes.sorted_by(lane => (~siphash.siphash13(key, digest ^ u64(lane), []), lane)).first()
+}
+
+test "it agrees with a plain model" (key: [u8; 16], flow: List<u8>, steps: List<Step>) {
+  var picker = Picker.new(Key.new(key), model_lane_count)
+  var allowed = [Set<Int>(), Set<Int>()], down = Set<Int>()
+  for step in steps {
+    match step {
+      :allow(dscp, given) => {
+        lanes = given.map(lane => Int(lane))
+        picker.set_allowed(dscp, lanes)
+        allowed[dscp] = Set.of(lanes)
+      }
+      :down(lane) => {
+        picker.take_down(lane)
+        down.add(lane)
+      }
+      :up(lane) => {
+        picker.bring_up(lane)
+        down.retain(each => each != lane)
+      }
+    }
+
+    for dscp in 0..2 {
+      expect picker.pick(dscp, flow) == plain_pick(key, flow, allowed[dscp].difference(down).keys())
+    }
+  }
+}
+
+test "a lane's flows move when it goes down, and only those, and then they come back" {
+  var picker = voice_picker(8, all_lanes(8))
+  lane = each(0..8)
+  before = picker.place_flows(200)
+  expect before.has(lane)
+
+  picker.take_down(lane)
+  for i, now in picker.place_flows(200) { expect (now != before[i]) == (before[i] == lane) }
+
+  picker.bring_up(lane)
+  expect picker.place_flows(200) == before
+}
