@@ -34,3 +34,12 @@ internal fn Key.digest(self, flow: [u8]) -> u64 { siphash.siphash(reveal @bytes,
 internal fn Key.score(self, digest: u64, lane: Size) -> u64 {
   siphash.siphash13(reveal @bytes, digest ^ u64(lane), [])
 }
+
+// Orders the lanes for a flow. Only the key and the flow decide the order, which is why a change to
+// one lane can't move a flow between two others.
+internal spec fn Key.ranks_no_lower(self, digest: u64, lane: Int, rival: Int) -> Bool {
+  if Size.of(lane) is none or Size.of(rival) is none { return false }
+  ours = @score(digest, lane)
+  theirs = @score(digest, rival)
+  ours > theirs or (ours == theirs and lane <= rival)
+}

@@ -93,7 +93,13 @@ pub fn Picker.bring_up(edit self, lane: Int) fails NoSuchLane {
 pub fn Picker.pick(self, dscp: Dscp, flow: [u8]) -> Int? {
   claim if result is some(lane) { @allows(dscp, lane) and @is_up(lane) }
   claim if result is none {
-    every lane: Int { not @is_usable(dscp, lane) }
+    every lane: Int { not (@allows(dscp, lane) and @is_up(lane)) }
+  }
+
+  claim if result is some(lane) {
+    every rival: Int {
+      if @is_usable(dscp, rival) { @key.ranks_no_lower(@key.digest(flow), lane, rival) }
+    }
   }
 
   claim never allocates
@@ -102,7 +108,18 @@ pub fn Picker.pick(self, dscp: Dscp, flow: [u8]) -> Int? {
 
   digest = @key.digest(flow)
   var best: Int? = none, best_score: u64 = 0
-  for lane in @allowed[dscp] {
+  lanes = @allowed[dscp][..]
+  for at, lane in lanes {
+    invariant if best is some(leader) {
+      @is_usable(dscp, leader) and best_score == @key.score(digest, leader)
+    }
+
+    invariant every rival in lanes[..at] {
+      if @up[rival] {
+        best is some(leader) and @key.ranks_no_lower(digest, leader, rival)
+      }
+    }
+
     if not @up[lane] { continue }
     score = @key.score(digest, lane)
 
@@ -117,3 +134,5 @@ pub fn Picker.pick(self, dscp: Dscp, flow: [u8]) -> Int? {
 
   best
 }
+
+internal spec fn Picker.has_same_key(self, other: Picker) -> Bool { identical(@key, other.key) }

@@ -1,0 +1,84 @@
+// Laws that compare several calls. This file is only here for its proofs, and users can't import
+// it.
+
+import ./lanepicker { Dscp, Picker }
+
+// Nothing else affects the answer: not the class's number, the port's size or its history.
+pub proof fn same_lanes_give_the_same_answer(
+  a: Picker,
+  a_class: Dscp,
+  b: Picker,
+  b_class: Dscp,
+  flow: [u8],
+) {
+  require a.has_same_key(b)
+  require every lane: Int { a.is_usable(a_class, lane) == b.is_usable(b_class, lane) }
+
+  claim a.pick(a_class, flow) == b.pick(b_class, flow)
+
+  // Each answer is usable on the other port too, so neither can rank below the other.
+  prove if a.pick(a_class, flow) is some(lane) { b.is_usable(b_class, lane) }
+  prove if b.pick(b_class, flow) is some(lane) { a.is_usable(a_class, lane) }
+}
+
+// This covers any number of lanes, whether they went down or the class lost the right to them.
+pub proof fn a_flow_keeps_a_lane_that_remains(
+  before: Picker,
+  after: Picker,
+  dscp: Dscp,
+  flow: [u8],
+) {
+  require before.has_same_key(after)
+  require every lane: Int {
+    if after.is_usable(dscp, lane) { before.is_usable(dscp, lane) }
+  }
+
+  claim if before.pick(dscp, flow) is some(lane) and after.is_usable(dscp, lane) {
+    after.pick(dscp, flow) == lane
+  }
+
+  prove if after.pick(dscp, flow) is some(lane) { before.is_usable(dscp, lane) }
+}
+
+pub fn taking_down_moves_only_its_flows(
+  edit picker: Picker,
+  lane: Int,
+  dscp: Dscp,
+  flow: [u8],
+) -> Bool {
+  require picker.has_lane(lane)
+
+  claim succeeds and result
+
+  before = picker.pick(dscp, flow)
+  picker.take_down(lane)
+  after = picker.pick(dscp, flow)
+  after != lane and (after == before or before == lane)
+}
+
+pub fn bringing_up_moves_flows_only_to_it(
+  edit picker: Picker,
+  lane: Int,
+  dscp: Dscp,
+  flow: [u8],
+) -> Bool {
+  require picker.has_lane(lane)
+
+  claim succeeds and result
+
+  before = picker.pick(dscp, flow)
+  picker.bring_up(lane)
+  after = picker.pick(dscp, flow)
+  after == before or after == lane
+}
+
+pub fn maintenance_leaves_no_trace(edit picker: Picker, lane: Int, dscp: Dscp, flow: [u8]) -> Bool {
+  require picker.is_up(lane)
+
+  claim succeeds and result
+
+  before = picker.pick(dscp, flow)
+  picker.take_down(lane)
+  picker.bring_up(lane)
+  picker.pick(dscp, flow) == before
+}
