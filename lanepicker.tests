@@ -134,3 +134,42 @@ test "a lane's flows move when it goes down, and only those, and then they come 
   picker.bring_up(lane)
   expect picker.place_flows(200) == before
 }
+
+// Each lane's count has to be within four standard deviations of an equal share. The inputs are
+// fixed, so this can't fail by chance from one run to the next.
+fn expect_even(placed: [Int], lanes: [Int]) {
+  expect placed.size >= 100 * lanes.size
+  chance = 1.0 / F64(lanes.size)
+  share = F64(placed.size) * chance
+  deviation = (share * (1.0 - chance)).sqrt()
+  for lane in lanes {
+    expect (F64(placed.count(each => each == lane)) - share).abs() <= 4.0 * deviation
+  }
+}
+
+test "flows spread evenly, however the lanes are numbered" {
+  lanes: List<Int> = each([0, 1], [0, 1, 2], [0, 1, 2, 3, 4, 5, 6, 7], [1, 2, 4, 64, 99])
+  expect_even(voice_picker(100, lanes).place_flows(8000), lanes)
+}
+
+// Returns the flows that a picker puts on one lane.
+fn Picker.flows_on(self, lane: Int) -> List<Text> {
+  List.filled_by(16_000, i => "flow {i}").filter(flow => @pick(voice, flow) == lane)
+}
+
+test "a lane's flows spread evenly over the others when it goes down" {
+  var picker = voice_picker(8, all_lanes(8))
+  flows = picker.flows_on(3)
+  picker.take_down(3)
+  expect_even(flows.filter_map(flow => picker.pick(voice, flow)), [0, 1, 2, 4, 5, 6, 7])
+}
+
+test "flows that were aimed at one lane spread evenly if one bit of the key differs" {
+  crafted = voice_picker(8, all_lanes(8)).flows_on(0)
+
+  var bytes = List.filled_by(16, i => u8(i))
+  bytes[each(0..16)] ^= 0x80
+  var picker = Picker.new(Key.new(bytes), 8)
+  picker.set_allowed(voice, all_lanes(8))
+  expect_even(crafted.filter_map(flow => picker.pick(voice, flow)), all_lanes(8))
+}
