@@ -16,3 +16,9 @@
 5. Flows spread evenly, and nobody without the key can aim them at one lane.
 6. No code outside the package can read the key back.
 7. Choosing a lane never allocates or frees memory.
+
+## Other rules
+- Taking down a lane that's already down, or bringing up one that's up, succeeds and does nothing.
+  They aren't counted, so one `bring_up` undoes any number of `take_down`s.
+- Listing a lane twice for a class gives it no extra share of the flows.
+- A class may be allowed a lane that's down, and the lane stays down.
