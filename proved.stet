@@ -16,8 +16,10 @@ pub proof fn same_lanes_give_the_same_answer(
 
   claim a.pick(a_class, flow) == b.pick(b_class, flow)
 
-  // Each answer is usable on the other port too, so neither can rank below the other.
+  // a's answer is usable on b, so it can't rank above b's.
   prove if a.pick(a_class, flow) is some(lane) { b.is_usable(b_class, lane) }
+
+  // The reverse holds too, and two different lanes never rank equally.
   prove if b.pick(b_class, flow) is some(lane) { a.is_usable(a_class, lane) }
 }
 
@@ -36,8 +38,6 @@ pub proof fn a_flow_keeps_a_lane_that_remains(
   claim if before.pick(dscp, flow) is some(lane) and after.is_usable(dscp, lane) {
     after.pick(dscp, flow) == lane
   }
-
-  prove if after.pick(dscp, flow) is some(lane) { before.is_usable(dscp, lane) }
 }
 
 pub fn taking_down_moves_only_its_flows(
