@@ -33,7 +33,7 @@ fn main() {
 | `pick(dscp, flow)` | Returns the flow's lane, or none if the class has no usable one. |
 | `has_lane(lane)`, `is_up(lane)`, `allows(dscp, lane)`, `is_usable(dscp, lane)` | Read the settings. A lane is usable if it's allowed and up. |
 
-A change that names a lane the port doesn't have fails with `NoSuchLane`, and changes nothing. A `Dscp` is 0 to 63, and passing another number panics, so use `Int(tos >> 2)` for a header's byte, and `Dscp.of(n)` for a number that an operator typed. Setting a port up uses the heap.
+A change that names a lane the port doesn't have fails with `NoSuchLane`, which holds the first such lane, and changes nothing. A `Dscp` is 0 to 63, and passing another number panics, so use `Int(tos >> 2)` for a header's byte, and `Dscp.of(n)` for a number that an operator typed. Setting a port up uses the heap.
 
 demo/main.stet shows flows moving as lanes go down, and bench/main.stet times `pick`. Build either as in `stet build demo/main.stet -o tmp/demo`, and run tmp/demo.
 
@@ -48,7 +48,7 @@ For every key, flow and port:
 - The same key, flow and usable lanes give the same answer, whatever the class's number or the port's history.
 - Taking a lane down moves only the flows that were on it. Narrowing a class's lanes likewise leaves a flow on a lane that remains.
 - Bringing a lane up moves flows only onto that lane, and taking one down and bringing it back restores every answer.
-- Changing a class's lanes or a lane's state does what was asked, and alters no other setting.
+- Changing a class's lanes or a lane's state does what was asked, and alters no other setting. It's refused only for a lane that the port doesn't have, and the refusal names that lane.
 - `pick` never allocates or frees memory, never panics, and always ends.
 
 The compiler also stops code outside keys.stet from reading or printing a `Key`. The bytes that you made it from are still yours to protect.

@@ -19,6 +19,7 @@ pub WrongKeySize is Shown {
 // Makes a key from 16 bytes, which have to be unpredictable to anyone who can send traffic.
 pub fn Key.new(bytes: [u8]) -> Key fails WrongKeySize {
   claim fails == (bytes.size != 16)
+  claim if fails WrongKeySize { size } { size == bytes.size }
 
   if bytes.size != 16 { fail WrongKeySize { size: bytes.size } }
   var array = [u8(0); 16]

@@ -50,6 +50,10 @@ pub fn Picker.is_usable(self, dscp: Dscp, lane: Int) -> Bool {
 // Replaces the lanes that a class may use. Their order doesn't matter, and nor do repeats.
 pub fn Picker.set_allowed(edit self, dscp: Dscp, lanes: [Int]) fails NoSuchLane {
   claim fails == lanes.any(lane => not (old self).has_lane(lane))
+  claim if fails NoSuchLane { lane: named } {
+    named == lanes.first_where(lane => not (old self).has_lane(lane))
+  }
+
   claim if fails { identical(self, old self) }
   claim if succeeds {
     every lane: Int { @allows(dscp, lane) == lanes.has(lane) }
@@ -68,6 +72,7 @@ pub fn Picker.set_allowed(edit self, dscp: Dscp, lanes: [Int]) fails NoSuchLane 
 // Takes a lane out for every class. It's fine if the lane is already down.
 pub fn Picker.take_down(edit self, lane: Int) fails NoSuchLane {
   claim fails == not (old self).has_lane(lane)
+  claim if fails NoSuchLane { lane: named } { named == lane }
   claim every each: Int { @is_up(each) == ((old self).is_up(each) and each != lane) }
   claim identical(self, Picker { ..old self, up: @up }) and @up.size == old @up.size
 
@@ -78,6 +83,7 @@ pub fn Picker.take_down(edit self, lane: Int) fails NoSuchLane {
 // Puts a lane back, for the classes that allow it. It's fine if the lane is already up.
 pub fn Picker.bring_up(edit self, lane: Int) fails NoSuchLane {
   claim fails == not (old self).has_lane(lane)
+  claim if fails NoSuchLane { lane: named } { named == lane }
   claim every each: Int {
     @is_up(each) == ((old self).is_up(each) or (succeeds and each == lane))
   }

@@ -37,9 +37,14 @@ test "a lane that the port doesn't have is refused, and nothing changes" {
   picker.set_allowed(voice, [0])
   lane = each(-1, 4, Int.min_value(), Int.max_value())
   expect picker.set_allowed(voice, [1, lane]) fails NoSuchLane { lane: named } and named == lane
-  expect picker.take_down(lane) fails NoSuchLane { .. }
-  expect picker.bring_up(lane) fails NoSuchLane { .. }
+  expect picker.take_down(lane) fails NoSuchLane { lane: named } and named == lane
+  expect picker.bring_up(lane) fails NoSuchLane { lane: named } and named == lane
   expect picker.usable_lanes(voice) == [0] and not picker.is_up(lane)
+}
+
+test "a list with several unknown lanes is refused for the first of them" {
+  var picker = Picker.new(test_key(), 4)
+  expect picker.set_allowed(voice, [1, 7, -1, 9, 2]) fails NoSuchLane { lane: 7 }
 }
 
 expect "{NoSuchLane { lane: 8 }}" == "the port has no lane 8"
