@@ -45,6 +45,7 @@ The key stops an attacker from working out where a flow will go. It can't stop o
 ## What's proved
 For every key, flow and port:
 - The chosen lane is one that the class allows and that is up, and the answer is none only if there's no such lane.
+- It's the lane that "How a lane is chosen" describes, so all 16 bytes of the key, and every byte of a flow of any size, go into the hash.
 - The same key, flow and usable lanes give the same answer, whatever the class's number or the port's history.
 - Taking a lane down moves only the flows that were on it. Narrowing a class's lanes likewise leaves a flow on a lane that remains.
 - Bringing a lane up moves flows only onto that lane, and taking one down and bringing it back restores every answer.

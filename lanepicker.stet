@@ -141,4 +141,6 @@ pub fn Picker.pick(self, dscp: Dscp, flow: [u8]) -> Int? {
   best
 }
 
+internal spec fn Picker.has_key(self, key: Key) -> Bool { identical(@key, key) }
+
 internal spec fn Picker.has_same_key(self, other: Picker) -> Bool { identical(@key, other.key) }

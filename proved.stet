@@ -1,7 +1,34 @@
-// Laws that compare several calls. This file is only here for its proofs, and users can't import
-// it.
+// Laws that span several calls. This file is only here for its proofs, and users can't import it.
 
-import ./lanepicker { Dscp, Picker }
+import siphash
+import ./lanepicker { Dscp, Key, Picker }
+
+// The score that README.md describes, from the definition of SipHash. It mustn't call the hashes in
+// keys.stet, since it's what checks them.
+spec fn documented_score(key_bytes: [u8; 16], flow: [u8], lane: Int) -> u64 {
+  digest = siphash.siphash_spec(key_bytes[..], flow, 2, 4)
+  siphash.siphash_with_prefix_spec(key_bytes[..], digest ^ u64.wrap(lane), [], 1, 3)
+}
+
+spec fn wins_against(key_bytes: [u8; 16], flow: [u8], lane: Int, rival: Int) -> Bool {
+  ours = documented_score(key_bytes, flow, lane)
+  theirs = documented_score(key_bytes, flow, rival)
+  ours > theirs or (ours == theirs and lane <= rival)
+}
+
+// So all of the key, and all of a flow of any size, go into the hash that decides the lane.
+pub proof fn the_highest_documented_score_wins(
+  picker: Picker,
+  key_bytes: [u8; 16],
+  dscp: Dscp,
+  flow: [u8],
+  rival: Int,
+) {
+  require picker.has_key(Key.new(key_bytes))
+  require picker.allows(dscp, rival) and picker.is_up(rival)
+
+  claim picker.pick(dscp, flow) is some(lane) and wins_against(key_bytes, flow, lane, rival)
+}
 
 // Nothing else affects the answer: not the class's number, the port's size or its history.
 pub proof fn same_lanes_give_the_same_answer(
