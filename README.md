@@ -55,5 +55,5 @@ For every key, flow and port:
 The compiler also stops code outside keys.stet from reading or printing a `Key`. The bytes that you made it from are still yours to protect.
 
 ## What's only tested
-- Flows spread evenly, including those that leave a downed lane and those that were crafted for another key. That nobody can predict a lane without the key rests on SipHash, and isn't proved.
-- The hashes are the ones described above, so answers stay the same from one release to the next. They're compared with fixed values from a separate implementation.
+- Flows spread evenly, including IPv4 and IPv6 5-tuples that differ in any one byte, flows that leave a downed lane and those that were crafted for another key. That nobody can predict a lane without the key rests on SipHash, and isn't proved.
+- Stet's definition of SipHash, which the proofs start from, is the standard one, so answers stay the same from one release to the next. Hashes and lanes are compared with fixed values from a separate implementation.

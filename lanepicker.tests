@@ -58,8 +58,12 @@ fn voice_picker(lane_count: Size, lanes: [Int]) -> Picker {
   picker
 }
 
+fn Picker.place(self, flows: [List<u8>]) -> List<Int> {
+  flows.map(flow => @pick(voice, flow) else panic("voice has a usable lane"))
+}
+
 fn Picker.place_flows(self, count: Size) -> List<Int> {
-  List.filled_by(count, i => @pick(voice, "flow {i}") else panic("voice has a usable lane"))
+  @place(List.filled_by(count, i => "flow {i}".into_bytes()))
 }
 
 // The expected lanes came from a separate implementation, in Python.
@@ -177,4 +181,48 @@ test "flows that were aimed at one lane spread evenly if one bit of the key diff
   var picker = Picker.new(Key.new(bytes), 8)
   picker.set_allowed(voice, all_lanes(8))
   expect_even(crafted.filter_map(flow => picker.pick(voice, flow)), all_lanes(8))
+}
+
+type IpVersion = v4 | v6
+
+// Packs the addresses, the protocol and the ports of a UDP flow, in 13 or 37 bytes.
+fn five_tuple(version: IpVersion, source_port: Int) -> List<u8> {
+  var flow: List<u8> = match version {
+    :v4 => [192, 0, 2, 1, 198, 51, 100, 7]
+    :v6 => concat([ipv6_address(1), ipv6_address(2)])
+  }
+
+  flow.push(17)
+  flow.put_be16(u16(source_port))
+  flow.put_be16(5004)
+  flow
+}
+
+// Returns 2001:db8::host.
+fn ipv6_address(host: u8) -> List<u8> {
+  [0x20, 1, 0x0d, 0xb8, 0, 0, 0, 0, 0, 0, 0, 0, 0, 0, 0, host]
+}
+
+fn calls_between_two_hosts(version: IpVersion, count: Size) -> List<List<u8>> {
+  List.filled_by(count, i => five_tuple(version, 40_000 + i))
+}
+
+// The expected lanes came from a separate implementation, in Python.
+test "5-tuples get the same lanes in every release" {
+  picker = voice_picker(8, all_lanes(8))
+  expect picker.place(calls_between_two_hosts(:v4, 12)) == [6, 4, 6, 3, 2, 1, 6, 2, 3, 3, 5, 6]
+  expect picker.place(calls_between_two_hosts(:v6, 12)) == [7, 7, 6, 2, 2, 6, 3, 2, 1, 2, 0, 6]
+}
+
+test "5-tuples that differ only in their source port spread evenly" {
+  flows = calls_between_two_hosts(each(IpVersion.all), 8000)
+  expect_even(voice_picker(8, all_lanes(8)).place(flows), all_lanes(8))
+}
+
+test "5-tuples that differ in just one byte spread evenly, whichever byte it is" {
+  base = five_tuple(each(IpVersion.all), 40_000)
+  at = each(0..base.size)
+  var flows = List.filled(256, base)
+  for value in 0..256 { flows[value][at] = u8(value) }
+  expect_even(voice_picker(2, all_lanes(2)).place(flows), all_lanes(2))
 }
