@@ -1,5 +1,5 @@
 // The secret key, and the hashes that are made with it. Keep this module small, since it's the only
-// code that can read a key.
+// code that can read a key. test/importer.sh fails if it offers anything new to other code.
 //
 // Any change to these hashes moves most of the flows on every port whose firmware is upgraded.
 

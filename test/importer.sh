@@ -1,0 +1,77 @@
+#!/bin/sh
+# Adds this package to a new project, and checks from there that the key can't be read back.
+set -eu
+
+package=$PWD
+project=$(mktemp -d)
+trap 'rm -rf "$project"' EXIT
+cd "$project"
+stet new . tool empty >/dev/null
+stet add "$package" net/lanepicker >/dev/null
+
+fail() {
+  echo "$1" >&2
+  exit 1
+}
+
+# The compiler can't tell whether a new function gives the key away, so all that can reach the key
+# is listed. The whole listing has to match, so this also fails if `stet doc` changes its layout.
+expect_listing() {
+  diff -u "$package/test/importer/$1" - ||
+    fail "The interface has changed. If it still keeps the key secret, update test/importer/$1."
+}
+
+# What an importer can use, in any of the package's modules.
+stet doc net/lanepicker --quiet | sed -n '/^| deps\//d; s/^| //p' | expect_listing interface.txt
+
+# What the rest of the package can use of keys.stet. std's module of that name is printed first.
+(cd "$package" && stet doc keys.stet --quiet) | sed -n '/^keys.stet$/,/^$/{ /./p; }' |
+  expect_listing keys_interface.txt
+
+write_program() {
+  cat >src/main.stet <<END
+import json
+import net/lanepicker { Key, Picker }
+import net/lanepicker/keys
+
+fn main() {
+  key = Key.new("only for testing")
+  var picker = Picker.new(key, 2)
+  $1
+}
+END
+}
+
+# The error's code is checked, so that a typo here can't pass for a refusal.
+expect_refused() {
+  write_program "$2"
+  if stet check >check.log 2>&1; then fail "An importer may write: $2"; fi
+  grep -q "^src/main.stet:8:[0-9]*: error: $1:" check.log ||
+    fail "Expected $1 for: $2
+$(cat check.log)"
+}
+
+expect_refused private-field '_ = reveal key.bytes'
+expect_refused private-field 'Key { bytes } = key'
+expect_refused private-field '_ = picker.key'
+expect_refused not-public '_ = key.digest([])'
+expect_refused not-public '_ = key.score(0, 0)'
+expect_refused not-listed '_ = keys.Key.new("only for testing")'
+expect_refused not-printable 'Console.print("{key}")'
+expect_refused not-printable 'Console.print("{picker}")'
+expect_refused not-comparable '_ = key == key'
+expect_refused unmet-trait '_ = json.encode(key)'
+
+# The package is granted nothing, so this only compiles if no call can log, save or send anything.
+write_program 'picker.set_allowed(0, [0, 1])
+  picker.take_down(0)
+  picker.bring_up(0)
+  _ = (picker.has_lane(0), picker.is_up(0), picker.allows(0, 0), picker.is_usable(0, 0))
+  _ = picker.pick(0, "flow")
+  trace(key)
+  trace(picker)'
+stet run >run.log 2>&1 || fail "$(cat run.log)"
+
+# A debug print compiles, but shows no fields.
+grep -qx 'key = Key { \.\. }' run.log && grep -qx 'picker = Picker { \.\. }' run.log ||
+  fail "A trace shows too much: $(cat run.log)"
