@@ -47,8 +47,9 @@ For every key, flow and port:
 - The chosen lane is one that the class allows and that is up, and the answer is none only if there's no such lane.
 - It's the lane that "How a lane is chosen" describes, so all 16 bytes of the key, and every byte of a flow of any size, go into the hash.
 - The same key, flow and usable lanes give the same answer, whatever the class's number or the port's history.
-- Taking a lane down moves only the flows that were on it. Narrowing a class's lanes likewise leaves a flow on a lane that remains.
+- Taking a lane down moves only the flows that were on it.
 - Bringing a lane up moves flows only onto that lane, and taking one down and bringing it back restores every answer.
+- Changing a class's lanes moves a flow only off a lane that was removed or onto one that was added, and moves no flow of another class.
 - Changing a class's lanes or a lane's state does what was asked, and alters no other setting. It's refused only for a lane that the port doesn't have, and the refusal names that lane.
 - `pick` never allocates or frees memory, never panics, and always ends.
 

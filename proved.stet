@@ -109,3 +109,38 @@ pub fn maintenance_leaves_no_trace(edit picker: Picker, lane: Int, dscp: Dscp, f
   picker.bring_up(lane)
   picker.pick(dscp, flow) == before
 }
+
+// A flow that moves has either lost its lane, or gone to one that the class didn't have before.
+pub fn changing_a_class_moves_no_flow_needlessly(
+  edit picker: Picker,
+  dscp: Dscp,
+  lanes: [Int],
+  flow: [u8],
+) -> Bool {
+  require every lane in lanes { picker.has_lane(lane) }
+
+  claim succeeds and result
+
+  earlier = copy picker
+  before = picker.pick(dscp, flow) else return true
+  picker.set_allowed(dscp, lanes)
+  after = picker.pick(dscp, flow)
+  after == before or not lanes.has(before) or (after is some(now) and not earlier.allows(dscp, now))
+}
+
+pub fn changing_a_class_moves_no_other_class(
+  edit picker: Picker,
+  changed: Dscp,
+  lanes: [Int],
+  dscp: Dscp,
+  flow: [u8],
+) -> Bool {
+  require dscp != changed
+  require every lane in lanes { picker.has_lane(lane) }
+
+  claim succeeds and result
+
+  before = picker.pick(dscp, flow)
+  picker.set_allowed(changed, lanes)
+  picker.pick(dscp, flow) == before
+}
