@@ -1,5 +1,6 @@
 #!/bin/sh
-# Adds this package to a new project, and checks from there that the key can't be read back.
+# Adds this package to a new project, and checks from there that the key can't be read back, and
+# that choosing a lane stays off the heap.
 set -eu
 
 package=$PWD
@@ -75,3 +76,22 @@ stet run >run.log 2>&1 || fail "$(cat run.log)"
 # A debug print compiles, but shows no fields.
 grep -qx 'key = Key { \.\. }' run.log && grep -qx 'picker = Picker { \.\. }' run.log ||
   fail "A trace shows too much: $(cat run.log)"
+
+# pick's claims about the heap are only checked for the code that this package builds. This checks
+# them in an importer's program, with a flow that's on the stack.
+cat >src/main.stet <<'END'
+import net/lanepicker { Key, Picker }
+
+fn lane_for(picker: Picker, tos: u8, five_tuple: [u8; 37]) -> Int? {
+  claim never allocates
+  claim never frees
+  claim never panics
+
+  picker.pick(Int(tos >> 2), five_tuple)
+}
+
+fn main() {
+  _ = lane_for(Picker.new(Key.new("only for testing"), 2), 0xb8, [0; 37])
+}
+END
+stet prove >prove.log 2>&1 || fail "$(cat prove.log)"
