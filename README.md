@@ -53,7 +53,9 @@ For every key, flow and port:
 - Changing a class's lanes or a lane's state does what was asked, and alters no other setting. It's refused only for a lane that the port doesn't have, and the refusal names that lane.
 - `pick` never allocates or frees memory, never panics, and always ends.
 
+The proofs take Stet's `siphash` to match its definition, and say nothing of timing. The compiler checks the rule about memory for native builds, and not for JavaScript. To have it checked in your own program, put `claim never allocates` and `claim never frees` on the function that calls `pick`, as test/importer.sh does. A number that you pass as a `Dscp` is checked at run time, unless the compiler can prove that it's in range.
+
 ## What's only tested
-- Flows spread evenly, including IPv4 and IPv6 5-tuples that differ in any one byte, flows that leave a downed lane and those that were crafted for another key. That nobody can predict a lane without the key rests on SipHash, and isn't proved.
+- Flows spread evenly, including IPv4 and IPv6 5-tuples that differ in any one byte, flows that leave a downed lane and those that were crafted for another key. These tests use a few fixed keys. That nobody can predict a lane without the key rests on SipHash, and isn't proved.
 - Stet's definition of SipHash, which the proofs start from, is the standard one, so answers stay the same from one release to the next. Hashes and lanes are compared with fixed values from a separate implementation.
 - An importer can't read the key back. The compiler keeps a `Key`'s bytes inside keys.stet, but can't tell whether a function there gives them away. So test/importer.sh, which `stet test --scripts` runs, fails on any change to the package's interface or that file's. It also tries to read, print, compare and serialize a key from another project, and checks that no call can log or send anything. The bytes that you made the key from are still yours to protect.
