@@ -33,7 +33,7 @@ fn main() {
 | `pick(dscp, flow)` | Returns the flow's lane, or none if the class has no usable one. |
 | `has_lane(lane)`, `is_up(lane)`, `allows(dscp, lane)`, `is_usable(dscp, lane)` | Read the settings. A lane is usable if it's allowed and up. |
 
-A change that names a lane the port doesn't have fails with `NoSuchLane`, which holds the first such lane, and changes nothing. A `Dscp` is 0 to 63, and passing another number panics, so use `Int(tos >> 2)` for a header's byte, and `Dscp.of(n)` for a number that an operator typed. Setting a port up uses the heap.
+A change that names a lane the port doesn't have fails with `NoSuchLane`, which holds the first such lane, and changes nothing. A `Dscp` is 0 to 63, and passing another number panics, so use `Int(tos >> 2)` for a header's byte, and `Dscp.of(n)` for a number that an operator typed. A negative lane count panics too. Setting a port up uses the heap, and the lane count has no limit but memory, so check one that comes from outside.
 
 demo/main.stet shows flows moving as lanes go down, and bench/main.stet times `pick`. Build either as in `stet build demo/main.stet -o tmp/demo`, and run tmp/demo.
 
@@ -52,8 +52,9 @@ For every key, flow and port:
 - Changing a class's lanes moves a flow only off a lane that was removed or onto one that was added, and moves no flow of another class.
 - Changing a class's lanes or a lane's state does what was asked, and alters no other setting. It's refused only for a lane that the port doesn't have, and the refusal names that lane.
 - `pick` never allocates or frees memory, never panics, and always ends.
+- Making a key or a port, and changing a port's settings, never panic and always end, as long as there's enough memory.
 
-The proofs take Stet's `siphash` to match its definition, and say nothing of timing. The compiler checks the rule about memory for native builds, and not for JavaScript. To have it checked in your own program, put `claim never allocates` and `claim never frees` on the function that calls `pick`, as test/importer.sh does. A number that you pass as a `Dscp` is checked at run time, unless the compiler can prove that it's in range.
+The proofs take Stet's `siphash` to match its definition, and say nothing of timing. The compiler checks the rule about memory for native builds, and not for JavaScript. To have it checked in your own program, put `claim never allocates` and `claim never frees` on the function that calls `pick`, as test/importer.sh does. A number that you pass as a `Dscp` or a lane count is checked at run time, unless the compiler can prove that it's in range.
 
 ## What's only tested
 - Flows spread evenly, including IPv4 and IPv6 5-tuples that differ in any one byte, flows that leave a downed lane and those that were crafted for another key. These tests use a few fixed keys. That nobody can predict a lane without the key rests on SipHash, and isn't proved.

@@ -1,4 +1,5 @@
-// Laws that span several calls. This file is only here for its proofs, and users can't import it.
+// Laws about whole calls, or several of them. This file is only here for its proofs, and users
+// can't import it.
 
 import siphash
 import ./lanepicker { Dscp, Key, Picker }
@@ -143,4 +144,43 @@ pub fn changing_a_class_moves_no_other_class(
   before = picker.pick(dscp, flow)
   picker.set_allowed(changed, lanes)
   picker.pick(dscp, flow) == before
+}
+
+// Each of these calls returns or is refused, whatever it's given. `must not panic` doesn't say so,
+// since it lets a call panic on a `require` of its own. They're separate laws so that each call
+// starts from any port, and not from one that another call has prepared.
+
+pub fn making_a_key_never_panics_or_hangs(bytes: [u8]) -> Key {
+  claim never panics
+  claim terminates
+
+  Key.new(bytes)
+}
+
+pub fn making_a_port_never_panics_or_hangs(key: Key, lane_count: Size) -> Picker {
+  claim never panics
+  claim terminates
+
+  Picker.new(key, lane_count)
+}
+
+pub fn changing_a_class_never_panics_or_hangs(edit picker: Picker, dscp: Dscp, lanes: [Int]) {
+  claim never panics
+  claim terminates
+
+  picker.set_allowed(dscp, lanes)
+}
+
+pub fn taking_down_never_panics_or_hangs(edit picker: Picker, lane: Int) {
+  claim never panics
+  claim terminates
+
+  picker.take_down(lane)
+}
+
+pub fn bringing_up_never_panics_or_hangs(edit picker: Picker, lane: Int) {
+  claim never panics
+  claim terminates
+
+  picker.bring_up(lane)
 }
