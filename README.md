@@ -10,8 +10,9 @@ const voice: Dscp = 46
 
 fn main() {
   // Store these bytes secretly and use them again, if flows should keep their lanes after a restart.
-  key = Key.new(Random.bytes(16))
-  var picker = Picker.new(key, lane_count: 8)
+  // A Key can't give them back.
+  key_bytes = Random.bytes(16)
+  var picker = Picker.new(Key.new(key_bytes), lane_count: 8)
   picker.set_allowed(voice, [5, 6, 7])
   picker.take_down(6)
 
