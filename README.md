@@ -41,7 +41,9 @@ demo/main.stet shows flows moving as lanes go down, and bench/main.stet times `p
 ## How a lane is chosen
 The flow's digest is SipHash-2-4 of its bytes. A lane's score is SipHash-1-3 of the eight little-endian bytes of `digest ^ lane`, under the same key. The usable lane with the highest score wins, and a tie goes to the lower lane. On a recent Xeon, an IPv4 flow takes about 45 ns with 2 lanes to choose from, 105 ns with 8, and 690 ns with 64.
 
-The key stops an attacker from working out where a flow will go. It can't stop one who can see which lane each flow took, and keeps only those that landed together.
+A port doesn't remember flows. When a lane comes back, `pick` gives it its share of the flows again, including ones that began while it was down. To keep a running flow where it is, store its first answer, and ask again only when `is_usable` says that its lane has gone.
+
+The key stops an attacker from working out where a flow will go. It can't stop one who can see which lane each flow took, and keeps only those that landed together. Those flows land together on every port with the same key and lanes, so give each port its own key.
 
 ## What's proved
 For every key, flow and port:
@@ -49,7 +51,7 @@ For every key, flow and port:
 - It's the lane that "How a lane is chosen" describes, so all 16 bytes of the key, and every byte of a flow of any size, go into the hash.
 - The same key, flow and usable lanes give the same answer, whatever the class's number or the port's history.
 - Taking a lane down moves only the flows that were on it.
-- Bringing a lane up moves flows only onto that lane, and taking one down and bringing it back restores every answer.
+- Bringing a lane up moves flows only onto that lane, and taking down a lane that was up and bringing it back restores every answer.
 - Changing a class's lanes moves a flow only off a lane that was removed or onto one that was added, and moves no flow of another class.
 - Changing a class's lanes or a lane's state does what was asked, and alters no other setting. It's refused only for a lane that the port doesn't have, and the refusal names that lane.
 - `pick` never allocates or frees memory, never panics, and always ends.
