@@ -27,12 +27,14 @@ fn main() {
 
 | Call | What it does |
 |-|-|
-| `Key.new(bytes)` | Seals a key. It fails with `WrongKeySize` unless there are 16 bytes. |
+| `Key.new(bytes)` | Seals a key. It fails with `WrongKeySize` unless there are 16 bytes, and then with `BlankKey` if they're all the same. |
 | `Picker.new(key, lane_count)` | Makes a port whose lanes are numbered from 0. All are up, and no class may use any yet. |
 | `set_allowed(dscp, lanes)` | Replaces the lanes that a class may use. |
 | `take_down(lane)`, `bring_up(lane)` | Take a lane out for every class, and put it back. |
 | `pick(dscp, flow)` | Returns the flow's lane, or none if the class has no usable one. |
 | `has_lane(lane)`, `is_up(lane)`, `allows(dscp, lane)`, `is_usable(dscp, lane)` | Read the settings. A lane is usable if it's allowed and up. |
+
+Storage that was never written reads as all 0x00 or all 0xff, which is why a blank key is refused. That's the only check of a key's quality, so its bytes still have to be random.
 
 A change that names a lane the port doesn't have fails with `NoSuchLane`, which holds the first such lane, and changes nothing. A `Dscp` is 0 to 63, and passing another number panics, so use `Int(tos >> 2)` for a header's byte, and `Dscp.of(n)` for a number that an operator typed. A negative lane count panics too. Setting a port up uses the heap, and the lane count has no limit but memory, so check one that comes from outside.
 
@@ -47,6 +49,7 @@ The key stops an attacker from working out where a flow will go. It can't stop o
 
 ## What's proved
 For every key, flow and port:
+- A key is refused for its size exactly when it doesn't have 16 bytes, and as blank exactly when it has 16 that are all the same. No `Key` holds such bytes, so no port does.
 - The chosen lane is one that the class allows and that is up, and the answer is none only if there's no such lane.
 - It's the lane that "How a lane is chosen" describes, so all 16 bytes of the key, and every byte of a flow of any size, go into the hash.
 - The same key, flow and usable lanes give the same answer, whatever the class's number or the port's history.

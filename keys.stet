@@ -7,8 +7,11 @@ import siphash
 
 sealed Hidden
 
+// The rule is in the type, so that no later way of making a key can skip it.
+type KeyBytes = [u8; 16] where it != [it[0]; 16]
+
 // The secret that decides which flows go to which lanes. It can't be read back or printed.
-pub type Key { bytes: Hidden<[u8; 16]> }
+pub type Key { bytes: Hidden<KeyBytes> }
 
 pub data WrongKeySize { size: Size }
 
@@ -16,12 +19,21 @@ pub WrongKeySize is Shown {
   fn text(self) -> Text { "a key has 16 bytes, not {@size}" }
 }
 
+// Storage that was never written reads as one byte repeated, which is a key that anyone can guess.
+pub data BlankKey {}
+
+pub BlankKey is Shown {
+  fn text(self) -> Text { "a key's 16 bytes can't all be the same" }
+}
+
 // Makes a key from 16 bytes, which have to be unpredictable to anyone who can send traffic.
-pub fn Key.new(bytes: [u8]) -> Key fails WrongKeySize {
-  claim fails == (bytes.size != 16)
+pub fn Key.new(bytes: [u8]) -> Key fails WrongKeySize | BlankKey {
+  claim (fails WrongKeySize) == (bytes.size != 16)
+  claim (fails BlankKey) == (bytes.size == 16 and every i in 1..16 { bytes[i] == bytes[i - 1] })
   claim if fails WrongKeySize { size } { size == bytes.size }
 
   if bytes.size != 16 { fail WrongKeySize { size: bytes.size } }
+  if bytes.all(byte => byte == bytes[0]) { fail BlankKey {} }
   var array = [u8(0); 16]
   array[..].copy_from(bytes)
   Key { bytes: Hidden(array) }

@@ -7,6 +7,20 @@ test "a key has exactly 16 bytes" {
 
 expect "{WrongKeySize { size: 32 }}" == "a key has 16 bytes, not 32"
 
+test "a key's bytes can't all be the same, whatever their value" {
+  for value in 0..256 { expect Key.new(List.filled(16, u8(value))) fails BlankKey {} }
+}
+
+test "one byte that differs is enough for a key, wherever it is" {
+  for value in 0..256 {
+    for at in 0..16 {
+      var bytes = List.filled(16, u8(value))
+      bytes[at] ^= 1
+      expect Key.new(bytes) succeeds
+    }
+  }
+}
+
 test "a digest matches the SipHash authors' test vectors" {
   key = Key.new(counting_bytes(16))
   expect key.digest([]) == 0x726f_db47_dd0e_0e31

@@ -8,6 +8,7 @@ import ./keys
 
 pub type Key = keys.Key
 pub type WrongKeySize = keys.WrongKeySize
+pub type BlankKey = keys.BlankKey
 
 const class_count = 64
 

@@ -106,6 +106,11 @@ fn plain_pick(key: [u8; 16], flow: [u8], lanes: [Int]) -> Int? {
 }
 
 test "it agrees with a plain model" (key: [u8; 16], flow: List<u8>, steps: List<Step>) {
+  if key.min() == key.max() {
+    expect Key.new(key) fails BlankKey {}
+    return
+  }
+
   var picker = Picker.new(Key.new(key), model_lane_count)
   var allowed = [Set<Int>(), Set<Int>()], down = Set<Int>()
   for step in steps {
@@ -212,6 +217,35 @@ test "5-tuples get the same lanes in every release" {
   picker = voice_picker(8, all_lanes(8))
   expect picker.place(calls_between_two_hosts(:v4, 12)) == [6, 4, 6, 3, 2, 1, 6, 2, 3, 3, 5, 6]
   expect picker.place(calls_between_two_hosts(:v6, 12)) == [7, 7, 6, 2, 2, 6, 3, 2, 1, 2, 0, 6]
+}
+
+fn eight_flows() -> List<List<u8>> { calls_between_two_hosts(:v4, 8) }
+
+fn refusal(key_bytes: [u8]) -> Text? {
+  _ = Key.new(key_bytes) catch e { return "{e}" }
+  none
+}
+
+test "a blank key is refused, and its size is checked first" {
+  expect refusal([0x00; 16]) == "a key's 16 bytes can't all be the same"
+  expect refusal([0xff; 16]) == "a key's 16 bytes can't all be the same"
+  expect refusal([0xa5; 16]) == "a key's 16 bytes can't all be the same"
+  expect refusal([0x00; 15]) == "a key has 16 bytes, not 15"
+  expect refusal([0xff; 17]) == "a key has 16 bytes, not 17"
+}
+
+fn lanes_under_nearly_blank_key(fill: u8, at: Size, odd_byte: u8) -> List<Int> {
+  var bytes = [fill; 16]
+  bytes[at] = odd_byte
+  var picker = Picker.new(Key.new(bytes), 8)
+  picker.set_allowed(voice, all_lanes(8))
+  picker.place(eight_flows())
+}
+
+test "keys that are one byte away from blank give the lanes that they always did" {
+  expect lanes_under_nearly_blank_key(0, at: 15, odd_byte: 1) == [6, 4, 1, 3, 6, 0, 1, 6]
+  expect lanes_under_nearly_blank_key(0, at: 0, odd_byte: 1) == [2, 6, 1, 2, 4, 3, 5, 0]
+  expect lanes_under_nearly_blank_key(0xff, at: 7, odd_byte: 0xfe) == [3, 1, 3, 5, 1, 7, 2, 3]
 }
 
 test "5-tuples that differ only in their source port spread evenly" {

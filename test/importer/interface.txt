@@ -1,6 +1,7 @@
 import net/lanepicker
 pub type Key = keys.Key
 pub type WrongKeySize = keys.WrongKeySize
+pub type BlankKey = keys.BlankKey
 pub type Dscp = Int where 0 <= it < class_count
 pub data NoSuchLane { lane: Int }
 pub NoSuchLane is Shown
@@ -14,7 +15,9 @@ pub fn Picker.set_allowed(edit self, dscp: Dscp, lanes: [Int]) fails NoSuchLane
 pub fn Picker.take_down(edit self, lane: Int) fails NoSuchLane
 pub fn Picker.bring_up(edit self, lane: Int) fails NoSuchLane
 pub fn Picker.pick(self, dscp: Dscp, flow: [u8]) -> Int?
-pub type Key { bytes: Hidden<[u8; 16]> }
+pub type Key { bytes: Hidden<KeyBytes> }
 pub data WrongKeySize { size: Size }
 pub WrongKeySize is Shown
-pub fn Key.new(bytes: [u8]) -> Key fails WrongKeySize
+pub data BlankKey {}
+pub BlankKey is Shown
+pub fn Key.new(bytes: [u8]) -> Key fails WrongKeySize | BlankKey
