@@ -31,6 +31,7 @@ fn main() {
 | `Picker.new(key, lane_count)` | Makes a port whose lanes are numbered from 0. All are up, and no class may use any yet. |
 | `set_allowed(dscp, lanes)` | Replaces the lanes that a class may use. |
 | `take_down(lane)`, `bring_up(lane)` | Take a lane out for every class, and put it back. |
+| `set_key(key)` | Gives the port a new key, and keeps its lanes, which are down and what each class allows. It can't fail. |
 | `pick(dscp, flow)` | Returns the flow's lane, or none if the class has no usable one. |
 | `has_lane(lane)`, `is_up(lane)`, `allows(dscp, lane)`, `is_usable(dscp, lane)` | Read the settings. A lane is usable if it's allowed and up. |
 
@@ -46,6 +47,8 @@ The flow's digest is SipHash-2-4 of its bytes. A lane's score is SipHash-1-3 of 
 A port doesn't remember flows. When a lane comes back, `pick` gives it its share of the flows again, including ones that began while it was down. To keep a running flow where it is, store its first answer, and ask again only when `is_usable` says that its lane has gone.
 
 The key stops an attacker from working out where a flow will go. It can't stop one who can see which lane each flow took, and keeps only those that landed together. Those flows land together on every port with the same key and lanes, so give each port its own key.
+
+To scatter such flows, call `set_key` with a key made from new random bytes, and store those in place of the old ones. Most flows then get a different lane when asked again, about seven in eight on eight lanes. A flow whose first answer you stored stays where it is until you ask again.
 
 ## What's proved
 For every key, flow and port:

@@ -95,6 +95,14 @@ pub fn Picker.bring_up(edit self, lane: Int) fails NoSuchLane {
   @up[lane] = true
 }
 
+// Gives the port a new key, and keeps its settings. Most flows get a different lane if they're
+// asked about again.
+pub fn Picker.set_key(edit self, key: Key) {
+  claim identical(self, Picker { ..old self, key })
+
+  @key = key
+}
+
 // Returns the lane for a flow, or none if the class has no usable lane. `flow` is any bytes that
 // are the same for all of a flow's packets, such as its addresses, protocol and ports.
 pub fn Picker.pick(self, dscp: Dscp, flow: [u8]) -> Int? {

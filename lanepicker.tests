@@ -5,6 +5,8 @@ const best_effort: Dscp = 0
 
 fn test_key() -> Key { Key.new(List.filled_by(16, i => u8(i))) }
 
+fn other_key() -> Key { Key.new(List.filled_by(16, i => u8(16 + i))) }
+
 fn Picker.usable_lanes(self, dscp: Dscp) -> List<Int> {
   List.filled_by(@up.size, lane => lane).filter(lane => @is_usable(dscp, lane))
 }
@@ -97,7 +99,7 @@ const model_lane_count = 5
 
 type ModelLane = Int where 0 <= it < model_lane_count
 type ModelClass = Int where 0 <= it < 2
-type Step = allow(ModelClass, List<ModelLane>) | down(ModelLane) | up(ModelLane)
+type Step = allow(ModelClass, List<ModelLane>) | down(ModelLane) | up(ModelLane) | rekey([u8; 16])
 
 // Plain rendezvous hashing, straight from SipHash: rank the lanes, and take the first.
 fn plain_pick(key: [u8; 16], flow: [u8], lanes: [Int]) -> Int? {
@@ -105,14 +107,16 @@ fn plain_pick(key: [u8; 16], flow: [u8], lanes: [Int]) -> Int? {
   lanes.sorted_by(lane => (~siphash.siphash13(key, digest ^ u64(lane), []), lane)).first()
 }
 
-test "it agrees with a plain model" (key: [u8; 16], flow: List<u8>, steps: List<Step>) {
-  if key.min() == key.max() {
-    expect Key.new(key) fails BlankKey {}
-    return
-  }
+// Returns none for blank bytes, once it has seen them refused.
+fn key_unless_blank(bytes: [u8; 16]) -> Key? {
+  if bytes.min() != bytes.max() { return Key.new(bytes) }
+  expect Key.new(bytes) fails BlankKey {}
+  none
+}
 
-  var picker = Picker.new(Key.new(key), model_lane_count)
-  var allowed = [Set<Int>(), Set<Int>()], down = Set<Int>()
+test "it agrees with a plain model" (first_key: [u8; 16], flow: List<u8>, steps: List<Step>) {
+  var picker = Picker.new(key_unless_blank(first_key) else return, model_lane_count)
+  var key = first_key, allowed = [Set<Int>(), Set<Int>()], down = Set<Int>()
   for step in steps {
     match step {
       :allow(dscp, given) => {
@@ -127,6 +131,10 @@ test "it agrees with a plain model" (key: [u8; 16], flow: List<u8>, steps: List<
       :up(lane) => {
         picker.bring_up(lane)
         down.retain(each => each != lane)
+      }
+      :rekey(bytes) => if key_unless_blank(bytes) is some(new_key) {
+        picker.set_key(new_key)
+        key = bytes
       }
     }
 
@@ -259,4 +267,56 @@ test "5-tuples that differ in just one byte spread evenly, whichever byte it is"
   var flows = List.filled(256, base)
   for value in 0..256 { flows[value][at] = u8(value) }
   expect_even(voice_picker(2, all_lanes(2)).place(flows), all_lanes(2))
+}
+
+test "a new key moves flows, and leaves a downed lane down and each class's lanes as they were" {
+  var picker = voice_picker(8, [5, 6, 7])
+  picker.take_down(6)
+  expect picker.place(eight_flows()) == [7, 5, 5, 5, 7, 5, 5, 7]
+
+  picker.set_key(other_key())
+  expect not picker.is_up(6)
+  expect eight_flows().all(flow => picker.pick(best_effort, flow) is none)
+  expect picker.place(eight_flows()) == [7, 7, 5, 5, 7, 5, 7, 5]
+
+  picker.bring_up(6)
+  expect picker.place(eight_flows()) == [7, 7, 6, 5, 6, 5, 6, 5]
+}
+
+test "a port's answers follow its own latest key, and not another port's" {
+  key = test_key()
+  var first = Picker.new(key, 8), second = Picker.new(key, 8)
+  first.set_allowed(voice, all_lanes(8))
+  second.set_allowed(voice, all_lanes(8))
+  original: List<Int> = [6, 4, 6, 3, 2, 1, 6, 2]
+  expect first.place(eight_flows()) == original and second.place(eight_flows()) == original
+
+  first.set_key(key)
+  expect first.place(eight_flows()) == original
+
+  first.set_key(other_key())
+  expect first.place(eight_flows()) == [2, 4, 6, 5, 2, 1, 1, 3]
+  expect second.place(eight_flows()) == original
+
+  first.set_key(key)
+  expect first.place(eight_flows()) == original
+}
+
+test "a new key scatters the flows that were collected for one lane" {
+  var picker = voice_picker(8, all_lanes(8))
+  flows = List.filled_by(65_536, source_port => five_tuple(:v4, source_port))
+  aimed = flows.filter(flow => picker.pick(voice, flow) == 3)
+  expect aimed.size == 8293
+
+  picker.set_key(other_key())
+  placed = picker.place(aimed)
+  counts = all_lanes(8).map(lane => placed.count(each => each == lane))
+  expect counts == [1004, 1012, 1063, 1050, 1061, 1072, 1006, 1025]
+}
+
+test "a port with no lanes takes a new key, and still has no lane" {
+  var picker = voice_picker(0, [])
+  picker.set_key(other_key())
+  expect not picker.has_lane(0)
+  expect eight_flows().all(flow => picker.pick(voice, flow) is none)
 }

@@ -1,4 +1,5 @@
-// Drains a lane under a million flows on a usual port, and under fewer on one far wider than that.
+// Drains a lane and changes the key, under a million flows on a usual port, and under fewer on one
+// far wider than that.
 
 import lanepicker { Key, Picker }
 
@@ -19,7 +20,27 @@ fn check_drain(lane_count: Size, flow_count: Size) {
   Console.print("{lane_count} lanes: {moved} of {flow_count} flows moved")
 }
 
+fn port_with_lane_0_down(key: Key, lane_count: Size) -> Picker {
+  var picker = Picker.new(key, lane_count)
+  picker.set_allowed(63, List.filled_by(lane_count, lane => lane))
+  picker.take_down(0)
+  picker
+}
+
+fn check_key_change(lane_count: Size, flow_count: Size) {
+  new_key = Key.new("also for testing")
+  new_port = port_with_lane_0_down(new_key, lane_count)
+  var picker = port_with_lane_0_down(Key.new("only for testing"), lane_count)
+  picker.set_key(new_key)
+  for i in 0..flow_count {
+    flow = u64(i).be_bytes()
+    if picker.pick(63, flow) != new_port.pick(63, flow) { panic("flow {i} is on the wrong lane") }
+  }
+}
+
 fn main() {
   check_drain(8, 1_000_000)
   check_drain(100_000, 100)
+  check_key_change(8, 1_000_000)
+  check_key_change(100_000, 100)
 }

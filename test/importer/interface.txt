@@ -14,6 +14,7 @@ pub fn Picker.is_usable(self, dscp: Dscp, lane: Int) -> Bool
 pub fn Picker.set_allowed(edit self, dscp: Dscp, lanes: [Int]) fails NoSuchLane
 pub fn Picker.take_down(edit self, lane: Int) fails NoSuchLane
 pub fn Picker.bring_up(edit self, lane: Int) fails NoSuchLane
+pub fn Picker.set_key(edit self, key: Key)
 pub fn Picker.pick(self, dscp: Dscp, flow: [u8]) -> Int?
 pub type Key { bytes: Hidden<KeyBytes> }
 pub data WrongKeySize { size: Size }
