@@ -60,12 +60,14 @@ For every key, flow and port:
 - Bringing a lane up moves flows only onto that lane, and taking down a lane that was up and bringing it back restores every answer.
 - Changing a class's lanes moves a flow only off a lane that was removed or onto one that was added, and moves no flow of another class.
 - Changing a class's lanes or a lane's state does what was asked, and alters no other setting. It's refused only for a lane that the port doesn't have, and the refusal names that lane.
+- Changing a port's key is never refused, and alters nothing else about it, so no flow goes to a lane that was down or forbidden. Every answer is then the one that a new port with that key and those settings would give, so giving a port the key that it already has moves nothing.
 - `pick` never allocates or frees memory, never panics, and always ends.
-- Making a key or a port, and changing a port's settings, never panic and always end, as long as there's enough memory.
+- Making a key or a port, and changing a port's key or settings, never panic and always end, as long as there's enough memory.
 
 The proofs take Stet's `siphash` to match its definition, and say nothing of timing. The compiler checks the rule about memory for native builds, and not for JavaScript. To have it checked in your own program, put `claim never allocates` and `claim never frees` on the function that calls `pick`, as test/importer.sh does. A number that you pass as a `Dscp` or a lane count is checked at run time, unless the compiler can prove that it's in range.
 
 ## What's only tested
-- Flows spread evenly, including IPv4 and IPv6 5-tuples that differ in any one byte, flows that leave a downed lane and those that were crafted for another key. These tests use a few fixed keys. That nobody can predict a lane without the key rests on SipHash, and isn't proved.
+- Flows spread evenly, including IPv4 and IPv6 5-tuples that differ in any one byte, flows that leave a downed lane, and those that were crafted for another key or collected before a change of key. These tests use a few fixed keys. That nobody can predict a lane without the key rests on SipHash, and isn't proved.
 - Stet's definition of SipHash, which the proofs start from, is the standard one, so answers stay the same from one release to the next. Hashes and lanes are compared with fixed values from a separate implementation.
-- An importer can't read the key back. The compiler keeps a `Key`'s bytes inside keys.stet, but can't tell whether a function there gives them away. So test/importer.sh, which `stet test --scripts` runs, fails on any change to the package's interface or that file's. It also tries to read, print, compare and serialize a key from another project, and checks that no call can log or send anything. The bytes that you made the key from are still yours to protect.
+- Changing one port's key leaves other ports with the old key alone.
+- An importer can't read a key back, old or new. The compiler keeps a `Key`'s bytes inside keys.stet, but can't tell whether a function there gives them away. So test/importer.sh, which `stet test --scripts` runs, fails on any change to the package's interface or that file's. It also tries to read, print, compare and serialize a key from another project, and checks that no call can log or send anything. The bytes that you made the key from are still yours to protect.

@@ -146,6 +146,52 @@ pub fn changing_a_class_moves_no_other_class(
   picker.pick(dscp, flow) == before
 }
 
+// `twin` is any port that has the new key and the same usable lanes, such as one that was just
+// made.
+pub fn a_new_key_answers_as_a_new_port_would(
+  edit picker: Picker,
+  key: Key,
+  twin: Picker,
+  dscp: Dscp,
+  flow: [u8],
+) -> Bool {
+  proved require twin.has_key(key)
+  proved require every lane: Int { twin.is_usable(dscp, lane) == picker.is_usable(dscp, lane) }
+
+  claim succeeds and result
+
+  picker.set_key(key)
+  proof same_lanes_give_the_same_answer(picker, dscp, twin, dscp, flow)
+  picker.pick(dscp, flow) == twin.pick(dscp, flow)
+}
+
+pub fn the_same_key_moves_nothing(edit picker: Picker, key: Key, dscp: Dscp, flow: [u8]) -> Bool {
+  proved require picker.has_key(key)
+
+  claim succeeds and result
+
+  before = picker.pick(dscp, flow)
+  picker.set_key(key)
+  picker.pick(dscp, flow) == before
+}
+
+// It's judged by the settings from before the change, so a change that lost them can't pass.
+pub fn a_new_key_strands_no_flow_and_opens_no_lane(
+  edit picker: Picker,
+  key: Key,
+  dscp: Dscp,
+  flow: [u8],
+) -> Bool {
+  claim succeeds and result
+
+  earlier = copy picker
+  picker.set_key(key)
+  match picker.pick(dscp, flow) {
+    some(lane) => earlier.allows(dscp, lane) and earlier.is_up(lane)
+    none => earlier.pick(dscp, flow) is none
+  }
+}
+
 // Each of these calls returns or is refused, whatever it's given. `must not panic` doesn't say so,
 // since it lets a call panic on a `require` of its own. They're separate laws so that each call
 // starts from any port, and not from one that another call has prepared.
@@ -183,4 +229,12 @@ pub fn bringing_up_never_panics_or_hangs(edit picker: Picker, lane: Int) {
   claim terminates
 
   picker.bring_up(lane)
+}
+
+pub fn changing_the_key_never_fails_panics_or_hangs(edit picker: Picker, key: Key) {
+  claim succeeds
+  claim never panics
+  claim terminates
+
+  picker.set_key(key)
 }
