@@ -161,7 +161,6 @@ pub fn a_new_key_answers_as_a_new_port_would(
   claim succeeds and result
 
   picker.set_key(key)
-  proof same_lanes_give_the_same_answer(picker, dscp, twin, dscp, flow)
   picker.pick(dscp, flow) == twin.pick(dscp, flow)
 }
 
