@@ -39,6 +39,8 @@ Storage that was never written reads as all 0x00 or all 0xff, which is why a bla
 
 A change that names a lane the port doesn't have fails with `NoSuchLane`, which holds the first such lane, and changes nothing. A `Dscp` is 0 to 63, and passing another number panics, so use `Int(tos >> 2)` for a header's byte, and `Dscp.of(n)` for a number that an operator typed. A negative lane count panics too. Setting a port up uses the heap, and the lane count has no limit but memory, so check one that comes from outside.
 
+The package exports nothing to C, so C firmware needs a small wrapper in Stet, whose `export fn`s make these calls.
+
 demo/main.stet shows flows moving as lanes go down, and bench/main.stet times `pick`. Build either as in `stet build demo/main.stet -o tmp/demo`, and run tmp/demo.
 
 ## How a lane is chosen
