@@ -1,16 +1,27 @@
 # Notes
 ## What must always hold
 1. A flow is only ever sent to a lane that its class allows and that is up.
-2. I'm told that there's no lane exactly when the class has no usable one.
-3. The same key, flow and usable lanes always give the same lane, however the port got that way.
-4. Taking a lane out moves only the flows that were on it, and putting it back undoes just that.
+2. I'm told that there's no lane exactly when the class has no usable one. A draining lane is usable,
+   so draining never leaves a class without a lane.
+3. `pick`'s answer depends only on the key, the flow, the usable lanes and which of those are
+   draining, however the port got that way. It neither reads nor changes the remembered flows.
+4. Taking a lane out moves only the flows that were on it. Putting it back undoes just that for
+   `pick`, and moves no remembered flow.
 5. Flows spread evenly, and nobody without the key can tell where an untried flow will go.
 6. No code outside the package can read a key back, old or new.
-7. Choosing a lane never allocates or frees memory.
+7. Choosing a lane, placing, forgetting and counting never allocate or free memory, never panic and
+   always end.
 8. A key whose 16 bytes are all the same never reaches a port. Any other 16 bytes are accepted, and
    give the same lanes in every release.
 9. Changing a port's key changes nothing else about it, and nothing about any other port. It can't
    be refused, never panics and always ends.
+10. A remembered flow changes lane only when it's placed while its own is down or forbidden, and is
+    forgotten only when I ask. Two flows are the same only if their class and all their bytes are.
+11. Room for N holds any N flows of up to 40 bytes, and the counts of remembered flows are exact.
+12. A draining lane is chosen only if all of the class's usable lanes are draining. Draining and
+    being down are separate, and neither changes the other.
+13. Placing or forgetting one flow takes no more steps on average as the room grows, even when it's
+    full, after long use, or with flows that were crafted without the port's present key.
 
 ## Other rules
 - A flow is any bytes that the caller chooses. The package doesn't parse packets.
@@ -23,3 +34,6 @@
   They aren't counted, so one `bring_up` undoes any number of `take_down`s.
 - Listing a lane twice for a class gives it no extra share of the flows.
 - A class may be allowed a lane that's down, and the lane stays down.
+- Starting and stopping a drain aren't counted either, and a lane that's down may be drained.
+- A time is any Int, in any unit, and may be negative or earlier than the last one given.
+- A flow of over 40 bytes is never remembered, so forgetting it answers that it wasn't.
