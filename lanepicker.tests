@@ -60,18 +60,18 @@ fn voice_picker(lane_count: Size, lanes: [Int]) -> Picker {
   picker
 }
 
-fn Picker.place(self, flows: [List<u8>]) -> List<Int> {
+fn Picker.pick_each(self, flows: [List<u8>]) -> List<Int> {
   flows.map(flow => @pick(voice, flow) else panic("voice has a usable lane"))
 }
 
-fn Picker.place_flows(self, count: Size) -> List<Int> {
-  @place(List.filled_by(count, i => "flow {i}".into_bytes()))
+fn Picker.pick_numbered(self, count: Size) -> List<Int> {
+  @pick_each(List.filled_by(count, i => "flow {i}".into_bytes()))
 }
 
 // The expected lanes came from a separate implementation, in Python.
 test "flows get the same lanes in every release" {
-  expect voice_picker(8, all_lanes(8)).place_flows(12) == [1, 1, 5, 7, 4, 5, 3, 1, 2, 0, 2, 5]
-  expect voice_picker(8, [6, 1, 4]).place_flows(12) == [1, 1, 4, 1, 4, 1, 4, 1, 4, 1, 4, 4]
+  expect voice_picker(8, all_lanes(8)).pick_numbered(12) == [1, 1, 5, 7, 4, 5, 3, 1, 2, 0, 2, 5]
+  expect voice_picker(8, [6, 1, 4]).pick_numbered(12) == [1, 1, 4, 1, 4, 1, 4, 1, 4, 1, 4, 4]
 
   wide = voice_picker(1000, all_lanes(1000))
   expect wide.pick(voice, []) == 450
@@ -147,14 +147,14 @@ test "it agrees with a plain model" (first_key: [u8; 16], flow: List<u8>, steps:
 test "a lane's flows move when it goes down, and only those, and then they come back" {
   var picker = voice_picker(8, all_lanes(8))
   lane = each(0..8)
-  before = picker.place_flows(200)
+  before = picker.pick_numbered(200)
   expect before.has(lane)
 
   picker.take_down(lane)
-  for i, now in picker.place_flows(200) { expect (now != before[i]) == (before[i] == lane) }
+  for i, now in picker.pick_numbered(200) { expect (now != before[i]) == (before[i] == lane) }
 
   picker.bring_up(lane)
-  expect picker.place_flows(200) == before
+  expect picker.pick_numbered(200) == before
 }
 
 // Each lane's count has to be within four standard deviations of an equal share. The inputs are
@@ -171,7 +171,7 @@ fn expect_even(placed: [Int], lanes: [Int]) {
 
 test "flows spread evenly, however the lanes are numbered" {
   lanes: List<Int> = each([0, 1], [0, 1, 2], [0, 1, 2, 3, 4, 5, 6, 7], [1, 2, 4, 64, 99])
-  expect_even(voice_picker(100, lanes).place_flows(8000), lanes)
+  expect_even(voice_picker(100, lanes).pick_numbered(8000), lanes)
 }
 
 // Returns the flows that a picker puts on one lane.
@@ -223,8 +223,8 @@ fn calls_between_two_hosts(version: IpVersion, count: Size) -> List<List<u8>> {
 // The expected lanes came from a separate implementation, in Python.
 test "5-tuples get the same lanes in every release" {
   picker = voice_picker(8, all_lanes(8))
-  expect picker.place(calls_between_two_hosts(:v4, 12)) == [6, 4, 6, 3, 2, 1, 6, 2, 3, 3, 5, 6]
-  expect picker.place(calls_between_two_hosts(:v6, 12)) == [7, 7, 6, 2, 2, 6, 3, 2, 1, 2, 0, 6]
+  expect picker.pick_each(calls_between_two_hosts(:v4, 12)) == [6, 4, 6, 3, 2, 1, 6, 2, 3, 3, 5, 6]
+  expect picker.pick_each(calls_between_two_hosts(:v6, 12)) == [7, 7, 6, 2, 2, 6, 3, 2, 1, 2, 0, 6]
 }
 
 fn eight_flows() -> List<List<u8>> { calls_between_two_hosts(:v4, 8) }
@@ -247,7 +247,7 @@ fn lanes_under_nearly_blank_key(fill: u8, at: Size, odd_byte: u8) -> List<Int> {
   bytes[at] = odd_byte
   var picker = Picker.new(Key.new(bytes), 8)
   picker.set_allowed(voice, all_lanes(8))
-  picker.place(eight_flows())
+  picker.pick_each(eight_flows())
 }
 
 test "keys that are one byte away from blank give the lanes that they always did" {
@@ -258,7 +258,7 @@ test "keys that are one byte away from blank give the lanes that they always did
 
 test "5-tuples that differ only in their source port spread evenly" {
   flows = calls_between_two_hosts(each(IpVersion.all), 8000)
-  expect_even(voice_picker(8, all_lanes(8)).place(flows), all_lanes(8))
+  expect_even(voice_picker(8, all_lanes(8)).pick_each(flows), all_lanes(8))
 }
 
 test "5-tuples that differ in just one byte spread evenly, whichever byte it is" {
@@ -266,21 +266,21 @@ test "5-tuples that differ in just one byte spread evenly, whichever byte it is"
   at = each(0..base.size)
   var flows = List.filled(256, base)
   for value in 0..256 { flows[value][at] = u8(value) }
-  expect_even(voice_picker(2, all_lanes(2)).place(flows), all_lanes(2))
+  expect_even(voice_picker(2, all_lanes(2)).pick_each(flows), all_lanes(2))
 }
 
 test "a new key moves flows, and leaves a downed lane down and each class's lanes as they were" {
   var picker = voice_picker(8, [5, 6, 7])
   picker.take_down(6)
-  expect picker.place(eight_flows()) == [7, 5, 5, 5, 7, 5, 5, 7]
+  expect picker.pick_each(eight_flows()) == [7, 5, 5, 5, 7, 5, 5, 7]
 
   picker.set_key(other_key())
   expect not picker.is_up(6)
   expect eight_flows().all(flow => picker.pick(best_effort, flow) is none)
-  expect picker.place(eight_flows()) == [7, 7, 5, 5, 7, 5, 7, 5]
+  expect picker.pick_each(eight_flows()) == [7, 7, 5, 5, 7, 5, 7, 5]
 
   picker.bring_up(6)
-  expect picker.place(eight_flows()) == [7, 7, 6, 5, 6, 5, 6, 5]
+  expect picker.pick_each(eight_flows()) == [7, 7, 6, 5, 6, 5, 6, 5]
 }
 
 test "a port's answers follow its own latest key, and not another port's" {
@@ -289,17 +289,17 @@ test "a port's answers follow its own latest key, and not another port's" {
   first.set_allowed(voice, all_lanes(8))
   second.set_allowed(voice, all_lanes(8))
   original: List<Int> = [6, 4, 6, 3, 2, 1, 6, 2]
-  expect first.place(eight_flows()) == original and second.place(eight_flows()) == original
+  expect first.pick_each(eight_flows()) == original and second.pick_each(eight_flows()) == original
 
   first.set_key(key)
-  expect first.place(eight_flows()) == original
+  expect first.pick_each(eight_flows()) == original
 
   first.set_key(other_key())
-  expect first.place(eight_flows()) == [2, 4, 6, 5, 2, 1, 1, 3]
-  expect second.place(eight_flows()) == original
+  expect first.pick_each(eight_flows()) == [2, 4, 6, 5, 2, 1, 1, 3]
+  expect second.pick_each(eight_flows()) == original
 
   first.set_key(key)
-  expect first.place(eight_flows()) == original
+  expect first.pick_each(eight_flows()) == original
 }
 
 test "a new key scatters the flows that were collected for one lane" {
@@ -309,7 +309,7 @@ test "a new key scatters the flows that were collected for one lane" {
   expect aimed.size == 8293
 
   picker.set_key(other_key())
-  placed = picker.place(aimed)
+  placed = picker.pick_each(aimed)
   counts = all_lanes(8).map(lane => placed.count(each => each == lane))
   expect counts == [1004, 1012, 1063, 1050, 1061, 1072, 1006, 1025]
 }

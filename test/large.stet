@@ -1,19 +1,19 @@
-// Drains a lane and changes the key, under a million flows on a usual port, and under fewer on one
-// far wider than that.
+// Takes a lane down and changes the key, under a million flows on a usual port, and under fewer on
+// one far wider than that.
 
 import lanepicker { Key, Picker }
 
-fn check_drain(lane_count: Size, flow_count: Size) {
+fn check_take_down(lane_count: Size, flow_count: Size) {
   var picker = Picker.new(Key.new("only for testing"), lane_count)
   picker.set_allowed(63, List.filled_by(lane_count, lane => lane))
   before = List.filled_by(flow_count, i => picker.pick(63, u64(i).be_bytes()))
-  drained = before[0] else panic("no lane, though all are up")
-  picker.take_down(drained)
+  downed = before[0] else panic("no lane, though all are up")
+  picker.take_down(downed)
 
   var moved = 0
   for i, lane in before {
     now = picker.pick(63, u64(i).be_bytes()) else panic("no lane, though only one is down")
-    if (now != lane) != (lane == drained) { panic("flow {i} is on the wrong lane") }
+    if (now != lane) != (lane == downed) { panic("flow {i} is on the wrong lane") }
     if now != lane { moved += 1 }
   }
 
@@ -39,8 +39,8 @@ fn check_key_change(lane_count: Size, flow_count: Size) {
 }
 
 fn main() {
-  check_drain(8, 1_000_000)
-  check_drain(100_000, 100)
+  check_take_down(8, 1_000_000)
+  check_take_down(100_000, 100)
   check_key_change(8, 1_000_000)
   check_key_change(100_000, 100)
 }
