@@ -21,8 +21,10 @@ pub NoSuchLane is Shown {
   fn text(self) -> Text { "the port has no lane {@lane}" }
 }
 
-// One port's lanes, which are numbered from 0. `up` is indexed by lane, and `allowed` by class.
-pub type Picker { key: Key, up: List<Bool>, allowed: List<List<Int>> }
+// One port's lanes, which are numbered from 0. `up` and `draining` are indexed by lane, and
+// `allowed` by class.
+pub type Picker { key: Key, up: List<Bool>, draining: List<Bool>, allowed: List<List<Int>> }
+  claim @draining.size == @up.size
   claim @allowed.size == class_count
   claim every lanes in @allowed {
     every lane in lanes { 0 <= lane < @up.size }
@@ -33,14 +35,22 @@ pub fn Picker.new(key: Key, lane_count: Size) -> Picker {
   claim identical(result.key, key)
   claim every lane: Int { result.has_lane(lane) == (0 <= lane < lane_count) }
   claim every lane: Int { result.is_up(lane) == result.has_lane(lane) }
+  claim every lane: Int { not result.is_draining(lane) }
   claim every dscp: Dscp, lane: Int { not result.allows(dscp, lane) }
 
-  Picker { key, up: List.filled(lane_count, true), allowed: List.filled(class_count, List<Int>()) }
+  Picker {
+    key,
+    up: List.filled(lane_count, true),
+    draining: List.filled(lane_count, false),
+    allowed: List.filled(class_count, List<Int>()),
+  }
 }
 
 pub fn Picker.has_lane(self, lane: Int) -> Bool { 0 <= lane < @up.size }
 
 pub fn Picker.is_up(self, lane: Int) -> Bool { @has_lane(lane) and @up[lane] }
+
+pub fn Picker.is_draining(self, lane: Int) -> Bool { @has_lane(lane) and @draining[lane] }
 
 pub fn Picker.allows(self, dscp: Dscp, lane: Int) -> Bool { @allowed[dscp].has(lane) }
 
@@ -95,6 +105,35 @@ pub fn Picker.bring_up(edit self, lane: Int) fails NoSuchLane {
   @up[lane] = true
 }
 
+// Has a lane passed over whenever a class has a usable one that isn't draining. It's fine if the
+// lane is already draining, or is down.
+pub fn Picker.start_draining(edit self, lane: Int) fails NoSuchLane {
+  claim fails == not (old self).has_lane(lane)
+  claim if fails NoSuchLane { lane: named } { named == lane }
+  claim every each: Int {
+    @is_draining(each) == ((old self).is_draining(each) or (succeeds and each == lane))
+  }
+
+  claim identical(self, Picker { ..old self, draining: @draining })
+
+  if not @has_lane(lane) { fail NoSuchLane { lane } }
+  @draining[lane] = true
+}
+
+// Ends a drain. It's fine if the lane isn't draining, and one that's down stays down.
+pub fn Picker.stop_draining(edit self, lane: Int) fails NoSuchLane {
+  claim fails == not (old self).has_lane(lane)
+  claim if fails NoSuchLane { lane: named } { named == lane }
+  claim every each: Int {
+    @is_draining(each) == ((old self).is_draining(each) and each != lane)
+  }
+
+  claim identical(self, Picker { ..old self, draining: @draining })
+
+  if not @has_lane(lane) { fail NoSuchLane { lane } }
+  @draining[lane] = false
+}
+
 // Gives the port a new key, and keeps its settings. Most flows get a different lane if they're
 // asked about again.
 pub fn Picker.set_key(edit self, key: Key) {
@@ -111,9 +150,17 @@ pub fn Picker.pick(self, dscp: Dscp, flow: [u8]) -> Int? {
     every lane: Int { not (@allows(dscp, lane) and @is_up(lane)) }
   }
 
+  claim if result is some(lane) and @is_draining(lane) {
+    every rival: Int {
+      if @is_usable(dscp, rival) { @is_draining(rival) }
+    }
+  }
+
   claim if result is some(lane) {
     every rival: Int {
-      if @is_usable(dscp, rival) { @key.ranks_no_lower(@key.digest(flow), lane, rival) }
+      if @is_usable(dscp, rival) and @is_draining(rival) == @is_draining(lane) {
+        @key.ranks_no_lower(@key.digest(flow), lane, rival)
+      }
     }
   }
 
@@ -122,20 +169,35 @@ pub fn Picker.pick(self, dscp: Dscp, flow: [u8]) -> Int? {
   claim terminates
 
   digest = @key.digest(flow)
+  @best_lane(dscp, digest, draining: false) else @best_lane(dscp, digest, draining: true)
+}
+
+// Returns the lane that ranks highest among a class's usable lanes that are draining, or among
+// those that aren't.
+fn Picker.best_lane(self, dscp: Dscp, digest: u64, draining: Bool) -> Int? {
+  claim if result is some(lane) { @is_usable(dscp, lane) and @is_draining(lane) == draining }
+  claim every rival: Int {
+    if @is_usable(dscp, rival) and @is_draining(rival) == draining {
+      result is some(lane) and @key.ranks_no_lower(digest, lane, rival)
+    }
+  }
+
   var best: Int? = none, best_score: u64 = 0
   lanes = @allowed[dscp][..]
   for at, lane in lanes {
     invariant if best is some(leader) {
-      @is_usable(dscp, leader) and best_score == @key.score(digest, leader)
+      @is_usable(dscp, leader)
+        and @is_draining(leader) == draining
+        and best_score == @key.score(digest, leader)
     }
 
     invariant every rival in lanes[..at] {
-      if @up[rival] {
+      if @up[rival] and @draining[rival] == draining {
         best is some(leader) and @key.ranks_no_lower(digest, leader, rival)
       }
     }
 
-    if not @up[lane] { continue }
+    if not @up[lane] or @draining[lane] != draining { continue }
     score = @key.score(digest, lane)
 
     // A tie goes to the lower lane, so that the order of the list can't affect the answer.

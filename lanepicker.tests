@@ -41,7 +41,10 @@ test "a lane that the port doesn't have is refused, and nothing changes" {
   expect picker.set_allowed(voice, [1, lane]) fails NoSuchLane { lane: named } and named == lane
   expect picker.take_down(lane) fails NoSuchLane { lane: named } and named == lane
   expect picker.bring_up(lane) fails NoSuchLane { lane: named } and named == lane
+  expect picker.start_draining(lane) fails NoSuchLane { lane: named } and named == lane
+  expect picker.stop_draining(lane) fails NoSuchLane { lane: named } and named == lane
   expect picker.usable_lanes(voice) == [0] and not picker.is_up(lane)
+  expect not picker.is_draining(lane)
 }
 
 test "a list with several unknown lanes is refused for the first of them" {
@@ -99,12 +102,23 @@ const model_lane_count = 5
 
 type ModelLane = Int where 0 <= it < model_lane_count
 type ModelClass = Int where 0 <= it < 2
-type Step = allow(ModelClass, List<ModelLane>) | down(ModelLane) | up(ModelLane) | rekey([u8; 16])
+
+type Step =
+  | allow(ModelClass, List<ModelLane>)
+  | down(ModelLane)
+  | up(ModelLane)
+  | drain(ModelLane)
+  | stop_drain(ModelLane)
+  | rekey([u8; 16])
 
 // Plain rendezvous hashing, straight from SipHash: rank the lanes, and take the first.
 fn plain_pick(key: [u8; 16], flow: [u8], lanes: [Int]) -> Int? {
   digest = siphash.siphash(key, flow)
   lanes.sorted_by(lane => (~siphash.siphash13(key, digest ^ u64(lane), []), lane)).first()
+}
+
+fn plain_candidates(usable: Set<Int>, draining: Set<Int>) -> List<Int> {
+  if draining.has_all(usable) { usable.keys() } else { usable.difference(draining).keys() }
 }
 
 // Returns none for blank bytes, once it has seen them refused.
@@ -116,7 +130,7 @@ fn key_unless_blank(bytes: [u8; 16]) -> Key? {
 
 test "it agrees with a plain model" (first_key: [u8; 16], flow: List<u8>, steps: List<Step>) {
   var picker = Picker.new(key_unless_blank(first_key) else return, model_lane_count)
-  var key = first_key, allowed = [Set<Int>(), Set<Int>()], down = Set<Int>()
+  var key = first_key, allowed = [Set<Int>(), Set<Int>()], down = Set<Int>(), draining = Set<Int>()
   for step in steps {
     match step {
       :allow(dscp, given) => {
@@ -132,6 +146,14 @@ test "it agrees with a plain model" (first_key: [u8; 16], flow: List<u8>, steps:
         picker.bring_up(lane)
         down.retain(each => each != lane)
       }
+      :drain(lane) => {
+        picker.start_draining(lane)
+        draining.add(lane)
+      }
+      :stop_drain(lane) => {
+        picker.stop_draining(lane)
+        draining.retain(each => each != lane)
+      }
       :rekey(bytes) => if key_unless_blank(bytes) is some(new_key) {
         picker.set_key(new_key)
         key = bytes
@@ -139,7 +161,8 @@ test "it agrees with a plain model" (first_key: [u8; 16], flow: List<u8>, steps:
     }
 
     for dscp in 0..2 {
-      expect picker.pick(dscp, flow) == plain_pick(key, flow, allowed[dscp].difference(down).keys())
+      candidates = plain_candidates(allowed[dscp].difference(down), draining)
+      expect picker.pick(dscp, flow) == plain_pick(key, flow, candidates)
     }
   }
 }
@@ -319,4 +342,40 @@ test "a port with no lanes takes a new key, and still has no lane" {
   picker.set_key(other_key())
   expect not picker.has_lane(0)
   expect eight_flows().all(flow => picker.pick(voice, flow) is none)
+}
+
+test "a draining lane is passed over until one stop, however often it was started" {
+  var picker = voice_picker(8, all_lanes(8))
+  picker.start_draining(6)
+  picker.start_draining(6)
+  expect picker.is_draining(6) and picker.is_usable(voice, 6)
+  expect picker.pick_each(eight_flows()) == [0, 4, 4, 3, 2, 1, 3, 2]
+
+  picker.stop_draining(6)
+  picker.stop_draining(5)
+  expect not picker.is_draining(6) and not picker.is_draining(5)
+  expect picker.pick_each(eight_flows()) == [6, 4, 6, 3, 2, 1, 6, 2]
+}
+
+test "a class whose usable lanes are all draining chooses as if none were" {
+  var picker = voice_picker(8, [5, 6, 7])
+  picker.start_draining(5)
+  picker.start_draining(6)
+  expect picker.pick_each(eight_flows()) == [7, 7, 7, 7, 7, 7, 7, 7]
+  picker.take_down(7)
+  expect picker.pick_each(eight_flows()) == [6, 5, 6, 5, 6, 6, 6, 5]
+}
+
+test "a drain outlasts a flap and a new key, and doesn't bring a lane up" {
+  var picker = voice_picker(8, all_lanes(8))
+  picker.start_draining(6)
+  picker.take_down(6)
+  picker.bring_up(6)
+  picker.set_key(other_key())
+  expect picker.is_draining(6) and picker.is_up(6)
+
+  picker.take_down(7)
+  picker.start_draining(7)
+  picker.stop_draining(7)
+  expect not picker.is_up(7)
 }

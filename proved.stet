@@ -17,7 +17,8 @@ spec fn wins_against(key_bytes: [u8; 16], flow: [u8], lane: Int, rival: Int) -> 
   ours > theirs or (ours == theirs and lane <= rival)
 }
 
-// So all of the key, and all of a flow of any size, go into the hash that decides the lane.
+// So all of the key, and all of a flow of any size, go into the hash that decides the lane. A
+// draining rival only competes if the winner is draining too.
 pub proof fn the_highest_documented_score_wins(
   picker: Picker,
   key_bytes: [u8; 16],
@@ -28,7 +29,12 @@ pub proof fn the_highest_documented_score_wins(
   require picker.has_key(Key.new(key_bytes))
   require picker.allows(dscp, rival) and picker.is_up(rival)
 
-  claim picker.pick(dscp, flow) is some(lane) and wins_against(key_bytes, flow, lane, rival)
+  claim picker.pick(dscp, flow) is some(lane)
+    and if picker.is_draining(lane) {
+      picker.is_draining(rival) and wins_against(key_bytes, flow, lane, rival)
+    } else {
+      picker.is_draining(rival) or wins_against(key_bytes, flow, lane, rival)
+    }
 }
 
 // Nothing else affects the answer: not the class's number, the port's size or its history.
@@ -41,6 +47,9 @@ pub proof fn same_lanes_give_the_same_answer(
 ) {
   require a.has_same_key(b)
   require every lane: Int { a.is_usable(a_class, lane) == b.is_usable(b_class, lane) }
+  require every lane: Int {
+    if a.is_usable(a_class, lane) { a.is_draining(lane) == b.is_draining(lane) }
+  }
 
   claim a.pick(a_class, flow) == b.pick(b_class, flow)
 
@@ -60,7 +69,9 @@ pub proof fn a_flow_keeps_a_lane_that_remains(
 ) {
   require before.has_same_key(after)
   require every lane: Int {
-    if after.is_usable(dscp, lane) { before.is_usable(dscp, lane) }
+    if after.is_usable(dscp, lane) {
+      before.is_usable(dscp, lane) and before.is_draining(lane) == after.is_draining(lane)
+    }
   }
 
   claim if before.pick(dscp, flow) is some(lane) and after.is_usable(dscp, lane) {
@@ -111,6 +122,22 @@ pub fn maintenance_leaves_no_trace(edit picker: Picker, lane: Int, dscp: Dscp, f
   picker.pick(dscp, flow) == before
 }
 
+pub fn draining_strands_no_flow_and_moves_only_its_own(
+  edit picker: Picker,
+  lane: Int,
+  dscp: Dscp,
+  flow: [u8],
+) -> Bool {
+  require picker.has_lane(lane)
+
+  claim succeeds and result
+
+  before = picker.pick(dscp, flow)
+  picker.start_draining(lane)
+  after = picker.pick(dscp, flow)
+  (after is none) == (before is none) and (after == before or before == lane)
+}
+
 // A flow that moves has either lost its lane, or gone to one that the class didn't have before.
 pub fn changing_a_class_moves_no_flow_needlessly(
   edit picker: Picker,
@@ -146,8 +173,8 @@ pub fn changing_a_class_moves_no_other_class(
   picker.pick(dscp, flow) == before
 }
 
-// `twin` is any port that has the new key and the same usable lanes, such as one that was just
-// made.
+// `twin` is any port that has the new key, the same usable lanes and the same drains, such as one
+// that was just made.
 pub fn a_new_key_answers_as_a_new_port_would(
   edit picker: Picker,
   key: Key,
@@ -157,6 +184,7 @@ pub fn a_new_key_answers_as_a_new_port_would(
 ) -> Bool {
   proved require twin.has_key(key)
   proved require every lane: Int { twin.is_usable(dscp, lane) == picker.is_usable(dscp, lane) }
+  proved require every lane: Int { twin.is_draining(lane) == picker.is_draining(lane) }
 
   claim succeeds and result
 
@@ -228,6 +256,20 @@ pub fn bringing_up_never_panics_or_hangs(edit picker: Picker, lane: Int) {
   claim terminates
 
   picker.bring_up(lane)
+}
+
+pub fn starting_a_drain_never_panics_or_hangs(edit picker: Picker, lane: Int) {
+  claim never panics
+  claim terminates
+
+  picker.start_draining(lane)
+}
+
+pub fn stopping_a_drain_never_panics_or_hangs(edit picker: Picker, lane: Int) {
+  claim never panics
+  claim terminates
+
+  picker.stop_draining(lane)
 }
 
 pub fn changing_the_key_never_fails_panics_or_hangs(edit picker: Picker, key: Key) {

@@ -67,6 +67,9 @@ expect_refused unmet-trait '_ = json.encode(key)'
 write_program 'picker.set_allowed(0, [0, 1])
   picker.take_down(0)
   picker.bring_up(0)
+  picker.start_draining(0)
+  picker.stop_draining(0)
+  _ = picker.is_draining(0)
   picker.set_key(Key.new("also for testing"))
   _ = (picker.has_lane(0), picker.is_up(0), picker.allows(0, 0), picker.is_usable(0, 0))
   _ = picker.pick(0, "flow")

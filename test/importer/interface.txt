@@ -5,15 +5,18 @@ pub type BlankKey = keys.BlankKey
 pub type Dscp = Int where 0 <= it < class_count
 pub data NoSuchLane { lane: Int }
 pub NoSuchLane is Shown
-pub type Picker { key: Key, up: List<Bool>, allowed: List<List<Int>> }
+pub type Picker { key: Key, up: List<Bool>, draining: List<Bool>, allowed: List<List<Int>> }
 pub fn Picker.new(key: Key, lane_count: Size) -> Picker
 pub fn Picker.has_lane(self, lane: Int) -> Bool
 pub fn Picker.is_up(self, lane: Int) -> Bool
+pub fn Picker.is_draining(self, lane: Int) -> Bool
 pub fn Picker.allows(self, dscp: Dscp, lane: Int) -> Bool
 pub fn Picker.is_usable(self, dscp: Dscp, lane: Int) -> Bool
 pub fn Picker.set_allowed(edit self, dscp: Dscp, lanes: [Int]) fails NoSuchLane
 pub fn Picker.take_down(edit self, lane: Int) fails NoSuchLane
 pub fn Picker.bring_up(edit self, lane: Int) fails NoSuchLane
+pub fn Picker.start_draining(edit self, lane: Int) fails NoSuchLane
+pub fn Picker.stop_draining(edit self, lane: Int) fails NoSuchLane
 pub fn Picker.set_key(edit self, key: Key)
 pub fn Picker.pick(self, dscp: Dscp, flow: [u8]) -> Int?
 pub type Key { bytes: Hidden<KeyBytes> }
