@@ -1,0 +1,187 @@
+// The flows that a port remembers, in a hash table whose memory is all allocated when it's made.
+
+import ./chains { Chains }
+import ./keys { Key }
+
+const max_flow_size = 40
+
+// A flow's class and bytes. The size tells the zeros that end a flow from those that pad it.
+internal type FlowId { dscp: u8, size: u8, padded: [u8; max_flow_size] } where size <= max_flow_size
+
+// Returns none for a flow that's too long to be remembered.
+internal fn FlowId.of(dscp: u8, flow: [u8]) -> FlowId? {
+  claim (result is none) == (flow.size > 40)
+  claim if result is some(id) { id.dscp == dscp and id.padded[..id.size] == flow }
+
+  if flow.size > max_flow_size { return none }
+  var padded = [u8(0); max_flow_size]
+  padded[..flow.size].copy_from(flow)
+  FlowId { dscp, size: u8(flow.size), padded }
+}
+
+// The hash is keyed, or an attacker could craft flows that share a chain and slow every search.
+fn FlowId.bucket(self, key: Key, bucket_count: Size) -> Size {
+  require bucket_count > 0
+
+  claim result < bucket_count
+
+  Int((key.digest(@padded[..@size]) ^ u64(@dscp)) % u64(bucket_count))
+}
+
+internal data Entry { id: FlowId, lane: Size, time: Int }
+
+// `vacant[size..]` is a stack of the empty slots, and `counts` is indexed by lane.
+internal type Table {
+  key: Key,
+  slots: List<Entry?>,
+  chains: Chains,
+  vacant: List<Size>,
+  size: Size,
+  counts: List<Size>,
+}
+  // No flow is remembered twice.
+  claim every later in 0..@slots.size {
+    every slot in 0..later {
+      if @slots[slot] is some(a) and @slots[later] is some(b) { a.id != b.id }
+    }
+  }
+
+  // The counts are exact.
+  claim @size == @slots.count(held => held is not none)
+  claim every lane, count in @counts { count == @slots.count(held => is_on(held, lane)) }
+  claim every held in @slots {
+    if held is some(entry) { entry.lane < @counts.size }
+  }
+
+  // Each flow is in the chain that a search for it walks.
+  claim @chains.bucket_count() > 0 and @chains.slot_count() == @slots.size
+  claim every slot, held in @slots {
+    match held {
+      some(entry) => @chains.bucket_of(slot) == entry.id.bucket(@key, @chains.bucket_count())
+      none => @chains.bucket_of(slot) is none
+    }
+  }
+
+  // The stack has only empty slots, and none twice.
+  claim @vacant.size == @slots.size
+  claim every at in @size..@vacant.size {
+    @vacant[at] < @slots.size and @slots[@vacant[at]] is none
+  }
+  claim every later in @size..@vacant.size {
+    every at in @size..later { @vacant[at] != @vacant[later] }
+  }
+
+spec fn is_on(held: Entry?, lane: Int) -> Bool { held is some(entry) and entry.lane == lane }
+
+// Returns what's remembered of a flow. It looks in every slot, and knows nothing of hashes or
+// chains.
+internal spec fn Table.recall(self, id: FlowId) -> Entry? {
+  try @slots.first_where(held => held is some(entry) and entry.id == id)
+}
+
+internal spec fn Table.has_key(self, key: Key) -> Bool { identical(@key, key) }
+
+internal spec fn Table.has_shape_of(self, other: Table) -> Bool {
+  @has_key(other.key) and @room() == other.room() and @lane_count() == other.lane_count()
+}
+
+// There's a bucket for each slot, so a full table's chains hold one flow on average.
+internal fn Table.new(key: Key, lane_count: Size, room: Size) -> Table {
+  claim result.has_key(key) and result.lane_count() == lane_count and result.room() == room
+  claim result.count() == 0 and every id: FlowId { result.recall(id) is none }
+
+  Table {
+    key,
+    slots: List<Entry?>.filled(room, none),
+    chains: Chains.new(bucket_count: max(room, 1), slot_count: room),
+    vacant: List.filled_by(room, slot => Size(slot)),
+    size: 0,
+    counts: List.filled(lane_count, Size(0)),
+  }
+}
+
+internal fn Table.room(self) -> Size { @slots.size }
+
+internal fn Table.lane_count(self) -> Size { @counts.size }
+
+internal fn Table.count(self) -> Size { @size }
+
+internal fn Table.count_on(self, lane: Size) -> Size {
+  require lane < @lane_count()
+
+  @counts[lane]
+}
+
+internal fn Table.is_filled(self, slot: Size) -> Bool {
+  slot < @room() and @slots[slot] is not none
+}
+
+internal fn Table.entry(self, slot: Size) -> read Entry {
+  require @is_filled(slot)
+
+  @slots[slot] else never
+}
+
+internal fn Table.slot_of(self, id: FlowId) -> Size? {
+  claim match result {
+    some(slot) => @is_filled(slot) and @entry(slot).id == id and @recall(id) == @entry(slot)
+    none => @recall(id) is none
+  }
+
+  bucket = id.bucket(@key, @chains.bucket_count())
+  @chains.find(bucket, slot => @slots[slot] is some(entry) and entry.id == id)
+}
+
+// Remembers a flow, unless the table is full. Returns whether it did.
+internal fn Table.add(edit self, entry: Entry) -> Bool {
+  require entry.lane < @lane_count()
+  proved require @recall(entry.id) is none
+
+  claim result == (old @size < @room()) and @size == old @size + Int(result)
+  claim if result { @recall(entry.id) == entry } else { identical(self, old self) }
+  claim every other: FlowId {
+    other == entry.id or @recall(other) == (old self).recall(other)
+  }
+
+  claim @has_shape_of(old self)
+
+  if @size == @room() { return false }
+  slot = @vacant[@size]
+  @chains.link(slot, entry.id.bucket(@key, @chains.bucket_count()))
+  @slots[slot] = entry
+  @size += 1
+  @counts[entry.lane] += 1
+  true
+}
+
+// Records that the flow in a slot was placed again, on its own lane or another.
+internal fn Table.renew(edit self, slot: Size, lane: Size, time: Int) {
+  require @is_filled(slot) and lane < @lane_count()
+  spec was = (old self).entry(slot)
+
+  claim @recall(was.id) == Entry { id: was.id, lane, time: max(was.time, time) }
+  claim every other: FlowId {
+    other == was.id or @recall(other) == (old self).recall(other)
+  }
+
+  claim @size == old @size and @has_shape_of(old self)
+
+  edit entry = @slots[slot] else never
+  @counts[entry.lane] -= 1
+  @counts[lane] += 1
+  entry.lane = lane
+  entry.time = max(entry.time, time)
+}
+
+// Indexes the same flows under a new key, so that knowing the old one is no help to an attacker.
+internal fn Table.set_key(edit self, key: Key) {
+  claim identical(self, Table { ..old self, key, chains: @chains })
+
+  for slot, held in @slots {
+    entry = held else continue
+    @chains.unlink(slot)
+    @chains.link(slot, entry.id.bucket(key, @chains.bucket_count()))
+  }
+
+  @key = key
+}

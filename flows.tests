@@ -1,0 +1,77 @@
+fn first_key() -> Key { Key.new("only for testing") }
+
+fn second_key() -> Key { Key.new("also for testing") }
+
+fn id_of(dscp: u8, flow: [u8]) -> FlowId { FlowId.of(dscp, flow) else panic("the flow is short") }
+
+fn numbered(number: Size) -> FlowId { id_of(0, u64(number).be_bytes()) }
+
+fn full_table(ids: [FlowId]) -> Table {
+  var table = Table.new(first_key(), lane_count: 1, room: ids.size)
+  for id in ids { expect table.add(Entry { id, lane: 0, time: 0 }) }
+  table
+}
+
+test "flows differ by their class, their size or any one byte" {
+  var ids = List.filled_by(41, size => id_of(0, List.filled(size, u8(0))))
+  ids.push(id_of(1, []))
+  for at in 0..40 { ids.push(id_of(0, List.filled_by(40, i => u8(i == at)))) }
+  expect Set.of(ids).size == 82
+  expect FlowId.of(0, [0; 41]) is none
+}
+
+test "a full table refuses another flow, and still finds its own under a new key" {
+  ids = List.filled_by(each(0, 1, 7, 64), i => numbered(i))
+  var table = full_table(ids)
+  expect not table.add(Entry { id: numbered(99), lane: 0, time: 0 })
+
+  table.set_key(second_key())
+  expect table.count() == ids.size and table.count_on(0) == ids.size
+  expect table.slot_of(numbered(99)) is none
+  for id in ids {
+    expect table.slot_of(id) is some(slot) and table.entry(slot).id == id
+  }
+}
+
+// Returns the mean length of the chains that these flows hash to. No search, insertion or removal
+// walks further than that chain.
+fn Table.mean_chain(self, ids: [FlowId]) -> F64 {
+  var steps = 0
+  for id in ids {
+    _ = @chains.find(id.bucket(@key, @chains.bucket_count()), _ => {
+      steps += 1
+      false
+    })
+  }
+
+  F64(steps) / F64(ids.size)
+}
+
+// A perfect hash would give 2 for a full table's own flows, and 1 for others. The keys are fixed,
+// so this can't fail by chance from one run to the next.
+fn Table.expect_short_chains(self, own: [FlowId]) {
+  expect @count() == @room()
+  expect @mean_chain(own) < 2.25
+  expect @mean_chain(List.filled_by(2000, i => id_of(0, "stranger {i}"))) < 1.25
+}
+
+test "a full table's chains stay short as its room grows" {
+  ids = List.filled_by(each(256, 1000, 16_384), i => numbered(i))
+  full_table(ids).expect_short_chains(ids)
+}
+
+test "the same bytes in every class don't share a chain" {
+  ids = List.filled_by(4096, i => id_of(u8(i % 64), u64(i / 64).be_bytes()))
+  full_table(ids).expect_short_chains(ids)
+}
+
+test "a new key scatters the flows that were crafted to share a chain under the old one" {
+  key = first_key()
+  candidates = List.filled_by(100_000, i => numbered(i))
+  crafted = copy candidates.filter(id => id.bucket(key, 256) == 0)[..256]
+  var table = full_table(crafted)
+  expect table.mean_chain(crafted) == 256.0
+
+  table.set_key(second_key())
+  table.expect_short_chains(crafted)
+}
