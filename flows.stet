@@ -85,6 +85,10 @@ internal spec fn Table.has_shape_of(self, other: Table) -> Bool {
   @has_key(other.key) and @room() == other.room() and @lane_count() == other.lane_count()
 }
 
+internal spec fn Table.has_flows_of(self, other: Table) -> Bool {
+  @slots == other.slots and @size == other.size and @counts == other.counts
+}
+
 // There's a bucket for each slot, so a full table's chains hold one flow on average.
 internal fn Table.new(key: Key, lane_count: Size, room: Size) -> Table {
   claim result.has_key(key) and result.lane_count() == lane_count and result.room() == room
@@ -129,7 +133,7 @@ internal fn Table.slot_of(self, id: FlowId) -> Size? {
   }
 
   bucket = id.bucket(@key, @chains.bucket_count())
-  @chains.find(bucket, slot => @slots[slot] is some(entry) and entry.id == id)
+  @chains.find(bucket, slot => @is_filled(slot) and @entry(slot).id == id)
 }
 
 // Remembers a flow, unless the table is full. Returns whether it did.
@@ -175,7 +179,7 @@ internal fn Table.renew(edit self, slot: Size, lane: Size, time: Int) {
 
 // Indexes the same flows under a new key, so that knowing the old one is no help to an attacker.
 internal fn Table.set_key(edit self, key: Key) {
-  claim identical(self, Table { ..old self, key, chains: @chains })
+  claim @has_key(key) and @has_flows_of(old self)
 
   for slot, held in @slots {
     entry = held else continue

@@ -4,6 +4,7 @@ pub module
 
 must not panic
 
+import ./flows { Entry, FlowId, Table }
 import ./keys
 
 pub type Key = keys.Key
@@ -21,28 +22,48 @@ pub NoSuchLane is Shown {
   fn text(self) -> Text { "the port has no lane {@lane}" }
 }
 
+// What `place` did with a flow.
+pub type Outcome =
+  | kept          // It's remembered on a usable lane, and stays there.
+  | moved         // It was remembered on a lane that's down or forbidden, and is now on another.
+  | new           // It wasn't remembered, and now is.
+  | unremembered  // The room is full, or the flow is over 40 bytes.
+
+pub data Placement { lane: Int, outcome: Outcome }
+
 // One port's lanes, which are numbered from 0. `up` and `draining` are indexed by lane, and
 // `allowed` by class.
-pub type Picker { key: Key, up: List<Bool>, draining: List<Bool>, allowed: List<List<Int>> }
-  claim @draining.size == @up.size
+pub type Picker {
+  key: Key,
+  up: List<Bool>,
+  draining: List<Bool>,
+  allowed: List<List<Int>>,
+  flows: Table,
+}
+  claim @draining.size == @up.size and @flows.lane_count() == @up.size
+  claim @flows.has_key(@key)
   claim @allowed.size == class_count
   claim every lanes in @allowed {
     every lane in lanes { 0 <= lane < @up.size }
   }
 
-// Every lane starts up, and a class may use none of them until `set_allowed` says so.
-pub fn Picker.new(key: Key, lane_count: Size) -> Picker {
+// Every lane starts up, and a class may use none of them until `set_allowed` says so. `room` is how
+// many flows `place` can remember, and all the memory for them is allocated here.
+pub fn Picker.new(key: Key, lane_count: Size, room: Size = 0) -> Picker {
   claim identical(result.key, key)
   claim every lane: Int { result.has_lane(lane) == (0 <= lane < lane_count) }
   claim every lane: Int { result.is_up(lane) == result.has_lane(lane) }
   claim every lane: Int { not result.is_draining(lane) }
   claim every dscp: Dscp, lane: Int { not result.allows(dscp, lane) }
+  claim result.room() == room and result.flow_count() == 0
+  claim every id: FlowId { result.recall(id) is none }
 
   Picker {
     key,
     up: List.filled(lane_count, true),
     draining: List.filled(lane_count, false),
     allowed: List.filled(class_count, List<Int>()),
+    flows: Table.new(key, lane_count, room),
   }
 }
 
@@ -134,12 +155,14 @@ pub fn Picker.stop_draining(edit self, lane: Int) fails NoSuchLane {
   @draining[lane] = false
 }
 
-// Gives the port a new key, and keeps its settings. Most flows get a different lane if they're
-// asked about again.
+// Gives the port a new key, and keeps its settings and its remembered flows. Most flows get a
+// different lane if `pick` is asked about them again. The time that it takes grows with the room.
 pub fn Picker.set_key(edit self, key: Key) {
-  claim identical(self, Picker { ..old self, key })
+  claim identical(self, Picker { ..old self, key, flows: @flows })
+  claim @flows.has_flows_of(old @flows)
 
   @key = key
+  @flows.set_key(key)
 }
 
 // Returns the lane for a flow, or none if the class has no usable lane. `flow` is any bytes that
@@ -210,6 +233,90 @@ fn Picker.best_lane(self, dscp: Dscp, digest: u64, draining: Bool) -> Int? {
   }
 
   best
+}
+
+// Returns a flow's lane and remembers it, so that the flow stays there for as long as that lane is
+// usable. Returns none, and changes nothing, if the class has no usable lane.
+pub fn Picker.place(edit self, dscp: Dscp, flow: [u8], time: Int) -> Placement? {
+  spec before = old self
+  spec placed = FlowId.of(u8(dscp), flow)
+
+  claim (result is none) == (before.pick(dscp, flow) is none)
+  claim if result is some(Placement { lane, outcome }) {
+    match before.memory_of(dscp, flow) {
+      some(was) if before.is_usable(dscp, was.lane) => outcome == :kept and lane == was.lane
+      some(_) => outcome == :moved and lane == before.pick(dscp, flow)
+      none if flow.size <= 40 and before.flow_count() < before.room() =>
+        outcome == :new and lane == before.pick(dscp, flow)
+      none => outcome == :unremembered and lane == before.pick(dscp, flow)
+    }
+  }
+
+  claim if result is some(Placement { lane, outcome }) and outcome != :unremembered {
+    @memory_of(dscp, flow) is some(now)
+      and now.lane == lane
+      and now.time
+        == if before.memory_of(dscp, flow) is some(was) { max(was.time, time) } else { time }
+      and @flow_count() == before.flow_count() + Int(outcome == :new)
+  } else {
+    identical(self, before)
+  }
+
+  claim every other: FlowId { other == placed or @recall(other) == before.recall(other) }
+  claim @has_settings_of(before)
+  claim never allocates
+  claim never frees
+  claim terminates
+
+  id = FlowId.of(u8(dscp), flow)
+    else return Placement { lane: try @pick(dscp, flow), outcome: :unremembered }
+
+  if @flows.slot_of(id) is some(slot) {
+    own_lane = @flows.entry(slot).lane
+    stays = @is_usable(dscp, own_lane)
+    lane = if stays { own_lane } else { try @pick(dscp, flow) }
+    @flows.renew(slot, lane, time)
+    return Placement { lane, outcome: if stays { :kept } else { :moved } }
+  }
+
+  lane = try @pick(dscp, flow)
+  was_added = @flows.add(Entry { id, lane, time })
+  Placement { lane, outcome: if was_added { :new } else { :unremembered } }
+}
+
+// Returns how many flows are remembered in all.
+pub fn Picker.flow_count(self) -> Size {
+  claim never allocates
+  claim never frees
+  claim terminates
+
+  @flows.count()
+}
+
+// Returns how many flows are remembered on a lane, whether or not it's usable.
+pub fn Picker.flow_count_on(self, lane: Int) -> Size {
+  claim never allocates
+  claim never frees
+  claim terminates
+
+  if @has_lane(lane) { @flows.count_on(lane) } else { 0 }
+}
+
+internal spec fn Picker.room(self) -> Int { @flows.room() }
+
+internal spec fn Picker.recall(self, id: FlowId) -> Entry? { @flows.recall(id) }
+
+internal spec fn Picker.memory_of(self, dscp: Dscp, flow: [u8]) -> Entry? {
+  @recall(try FlowId.of(u8(dscp), flow))
+}
+
+// Only the remembered flows may differ.
+internal spec fn Picker.has_settings_of(self, other: Picker) -> Bool {
+  identical(@key, other.key)
+    and @up == other.up
+    and @draining == other.draining
+    and @allowed == other.allowed
+    and @room() == other.room()
 }
 
 internal spec fn Picker.has_key(self, key: Key) -> Bool { identical(@key, key) }

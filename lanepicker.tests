@@ -44,7 +44,7 @@ test "a lane that the port doesn't have is refused, and nothing changes" {
   expect picker.start_draining(lane) fails NoSuchLane { lane: named } and named == lane
   expect picker.stop_draining(lane) fails NoSuchLane { lane: named } and named == lane
   expect picker.usable_lanes(voice) == [0] and not picker.is_up(lane)
-  expect not picker.is_draining(lane)
+  expect not picker.is_draining(lane) and picker.flow_count_on(lane) == 0
 }
 
 test "a list with several unknown lanes is refused for the first of them" {
@@ -378,4 +378,114 @@ test "a drain outlasts a flap and a new key, and doesn't bring a lane up" {
   picker.start_draining(7)
   picker.stop_draining(7)
   expect not picker.is_up(7)
+}
+
+fn port_with_room(room: Size) -> Picker {
+  var picker = Picker.new(test_key(), 8, room)
+  picker.set_allowed(voice, all_lanes(8))
+  picker
+}
+
+fn call(source_port: Int) -> List<u8> { five_tuple(:v4, source_port) }
+
+// Places flows at time 0, and describes the answers as in "new 6, kept 4".
+fn Picker.place_each(edit self, flows: [List<u8>]) -> Text {
+  flows.map(flow => describe(@place(voice, flow, 0))).join(", ")
+}
+
+fn describe(answer: Placement?) -> Text {
+  if answer is some(placement) { "{placement.outcome.name} {placement.lane}" } else { "no lane" }
+}
+
+fn all_with(outcome: Outcome, lanes: [Int]) -> Text {
+  lanes.map(lane => describe(Placement { lane, outcome })).join(", ")
+}
+
+test "a placed flow moves once when its lane goes down, and doesn't move back" {
+  var picker = port_with_room(16)
+  expect picker.place_each(eight_flows()) == all_with(:new, [6, 4, 6, 3, 2, 1, 6, 2])
+  picker.take_down(6)
+  picker.bring_up(6)
+  expect picker.place_each(eight_flows()) == all_with(:kept, [6, 4, 6, 3, 2, 1, 6, 2])
+
+  picker.take_down(6)
+  expect picker.flow_count_on(6) == 3
+  expect picker.place_each(eight_flows())
+    == "moved 0, kept 4, moved 4, kept 3, kept 2, kept 1, moved 3, kept 2"
+
+  picker.bring_up(6)
+  expect picker.place_each(eight_flows()) == all_with(:kept, [0, 4, 4, 3, 2, 1, 3, 2])
+  expect picker.pick_each(eight_flows()) == [6, 4, 6, 3, 2, 1, 6, 2]
+  expect picker.flow_count_on(6) == 0 and picker.flow_count_on(4) == 2
+}
+
+test "a flow leaves a forbidden lane, and is still remembered while its class has none" {
+  var picker = port_with_room(16)
+  picker.set_allowed(voice, [5, 6, 7])
+  picker.start_draining(5)
+  picker.start_draining(6)
+  expect picker.pick_each(eight_flows()) == [7, 7, 7, 7, 7, 7, 7, 7]
+  picker.take_down(7)
+  expect picker.place_each(eight_flows()) == all_with(:new, [6, 5, 6, 5, 6, 6, 6, 5])
+
+  picker.start_draining(7)
+  picker.stop_draining(7)
+  expect not picker.is_up(7)
+  picker.bring_up(7)
+  expect picker.place_each(eight_flows()) == all_with(:kept, [6, 5, 6, 5, 6, 6, 6, 5])
+
+  picker.set_allowed(voice, [6, 7])
+  expect picker.place_each(eight_flows())
+    == "kept 6, moved 7, kept 6, moved 7, kept 6, kept 6, kept 6, moved 7"
+
+  picker.set_allowed(voice, [])
+  for flow in eight_flows() { expect picker.place(voice, flow, 0) is none }
+  expect picker.flow_count() == 8
+
+  picker.set_allowed(voice, [5, 6, 7])
+  expect picker.place_each(eight_flows()) == all_with(:kept, [6, 7, 6, 7, 6, 6, 6, 7])
+}
+
+test "a port that's made without room remembers nothing" {
+  var picker = voice_picker(8, all_lanes(8))
+  expect picker.place_each(List.filled(3, call(40_000))) == all_with(:unremembered, [6, 6, 6])
+  expect picker.flow_count() == 0
+}
+
+test "flows are told apart by class and size, and are remembered up to 40 bytes" {
+  var picker = port_with_room(16)
+  picker.set_allowed(best_effort, [0, 1])
+  expect describe(picker.place(voice, call(40_000), 0)) == "new 6"
+  expect describe(picker.place(best_effort, call(40_000), 0)) == "new 0"
+  expect describe(picker.place(voice, call(40_000), 0)) == "kept 6"
+
+  zeros = [0, 1, 40, 41].map(size => List.filled(size, u8(0)))
+  expect picker.place_each(zeros) == "new 3, new 1, new 6, unremembered 5"
+  expect picker.place_each(zeros) == "kept 3, kept 1, kept 6, unremembered 5"
+  expect picker.flow_count() == 5
+}
+
+fn Picker.tally(edit self, flows: [List<u8>]) -> Map<Outcome, Int> {
+  var tally = Map<Outcome, Int>()
+  for flow in flows {
+    placement = @place(voice, flow, 0) else panic("voice has a usable lane")
+    tally.increment(placement.outcome)
+  }
+
+  tally
+}
+
+test "a full port's flows move at most once when a lane goes out and comes back" {
+  var picker = port_with_room(65_536)
+  flows = List.filled_by(65_536, source_port => call(source_port))
+  expect picker.tally(flows) == Map.of_pairs([(Outcome.new, 65_536)])
+  expect picker.flow_count_on(3) == 8293
+
+  picker.take_down(3)
+  expect picker.tally(flows) == Map.of_pairs([(Outcome.moved, 8293), (Outcome.kept, 57_243)])
+
+  picker.bring_up(3)
+  expect picker.tally(flows) == Map.of_pairs([(Outcome.kept, 65_536)])
+  counts = all_lanes(8).map(lane => Int(picker.flow_count_on(lane)))
+  expect counts == [9438, 9392, 9254, 0, 9241, 9506, 9320, 9385]
 }

@@ -230,11 +230,11 @@ pub fn making_a_key_never_panics_or_hangs(bytes: [u8]) -> Key {
   Key.new(bytes)
 }
 
-pub fn making_a_port_never_panics_or_hangs(key: Key, lane_count: Size) -> Picker {
+pub fn making_a_port_never_panics_or_hangs(key: Key, lane_count: Size, room: Size) -> Picker {
   claim never panics
   claim terminates
 
-  Picker.new(key, lane_count)
+  Picker.new(key, lane_count, room)
 }
 
 pub fn changing_a_class_never_panics_or_hangs(edit picker: Picker, dscp: Dscp, lanes: [Int]) {

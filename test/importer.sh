@@ -25,6 +25,10 @@ expect_listing() {
 # What an importer can use, in any of the package's modules.
 stet doc net/lanepicker --quiet | sed -n '/^| deps\//d; s/^| //p' | expect_listing interface.txt
 
+# That listing shows only the first line of a type, so it wouldn't show a public field of Picker.
+stet doc net/lanepicker.Picker | grep -qxF '| pub type Picker { … }' ||
+  fail "Picker has a public field."
+
 # What the rest of the package can use of keys.stet. std's module of that name is printed first.
 (cd "$package" && stet doc keys.stet --quiet) | sed -n '/^keys.stet$/,/^$/{ /./p; }' |
   expect_listing keys_interface.txt
@@ -55,6 +59,7 @@ $(cat check.log)"
 expect_refused private-field '_ = reveal key.bytes'
 expect_refused private-field 'Key { bytes } = key'
 expect_refused private-field '_ = picker.key'
+expect_refused private-field '_ = picker.flows'
 expect_refused not-public '_ = key.digest([])'
 expect_refused not-public '_ = key.score(0, 0)'
 expect_refused not-listed '_ = keys.Key.new("only for testing")'
@@ -73,6 +78,8 @@ write_program 'picker.set_allowed(0, [0, 1])
   picker.set_key(Key.new("also for testing"))
   _ = (picker.has_lane(0), picker.is_up(0), picker.allows(0, 0), picker.is_usable(0, 0))
   _ = picker.pick(0, "flow")
+  _ = picker.place(0, "flow", 0)
+  _ = (picker.flow_count(), picker.flow_count_on(0))
   trace(key)
   trace(picker)'
 stet run >run.log 2>&1 || fail "$(cat run.log)"

@@ -5,8 +5,10 @@ pub type BlankKey = keys.BlankKey
 pub type Dscp = Int where 0 <= it < class_count
 pub data NoSuchLane { lane: Int }
 pub NoSuchLane is Shown
-pub type Picker { key: Key, up: List<Bool>, draining: List<Bool>, allowed: List<List<Int>> }
-pub fn Picker.new(key: Key, lane_count: Size) -> Picker
+pub type Outcome =
+pub data Placement { lane: Int, outcome: Outcome }
+pub type Picker {
+pub fn Picker.new(key: Key, lane_count: Size, room: Size = 0) -> Picker
 pub fn Picker.has_lane(self, lane: Int) -> Bool
 pub fn Picker.is_up(self, lane: Int) -> Bool
 pub fn Picker.is_draining(self, lane: Int) -> Bool
@@ -19,6 +21,9 @@ pub fn Picker.start_draining(edit self, lane: Int) fails NoSuchLane
 pub fn Picker.stop_draining(edit self, lane: Int) fails NoSuchLane
 pub fn Picker.set_key(edit self, key: Key)
 pub fn Picker.pick(self, dscp: Dscp, flow: [u8]) -> Int?
+pub fn Picker.place(edit self, dscp: Dscp, flow: [u8], time: Int) -> Placement?
+pub fn Picker.flow_count(self) -> Size
+pub fn Picker.flow_count_on(self, lane: Int) -> Size
 pub type Key { bytes: Hidden<KeyBytes> }
 pub data WrongKeySize { size: Size }
 pub WrongKeySize is Shown
