@@ -177,6 +177,47 @@ internal fn Table.renew(edit self, slot: Size, lane: Size, time: Int) {
   entry.time = max(entry.time, time)
 }
 
+internal fn Table.remove(edit self, slot: Size) {
+  require @is_filled(slot)
+  spec was = (old self).entry(slot)
+
+  claim @slots == (old @slots).with_item_at(slot, none)
+  claim @recall(was.id) is none
+  claim every other: FlowId {
+    other == was.id or @recall(other) == (old self).recall(other)
+  }
+
+  claim @size == old @size - 1 and @has_shape_of(old self)
+
+  entry = @slots[slot].take() else never
+  @chains.unlink(slot)
+  @size -= 1
+  @counts[entry.lane] -= 1
+  @vacant[@size] = slot
+}
+
+// Removes every flow that passes the test, and returns how many did. It looks in every slot.
+internal fn Table.remove_where(edit self, passes: pure fn(Entry) -> Bool) -> Size {
+  claim every id: FlowId {
+    @recall(id)
+      == if (old self).recall(id) is some(entry) and not passes(entry) { some(entry) } else { none }
+  }
+
+  claim result == old @size - @size and @has_shape_of(old self)
+
+  size_before = @size
+  for slot in 0..@room() {
+    invariant @size <= size_before and @has_shape_of(old self)
+    invariant every at, held in old @slots {
+      @slots[at] == if at < slot and held is some(entry) and passes(entry) { none } else { held }
+    }
+
+    if @is_filled(slot) and passes(@entry(slot)) { @remove(slot) }
+  }
+
+  size_before - @size
+}
+
 // Indexes the same flows under a new key, so that knowing the old one is no help to an attacker.
 internal fn Table.set_key(edit self, key: Key) {
   claim @has_key(key) and @has_flows_of(old self)

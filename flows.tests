@@ -75,3 +75,16 @@ test "a new key scatters the flows that were crafted to share a chain under the 
   table.set_key(second_key())
   table.expect_short_chains(crafted)
 }
+
+test "chains stay short after every flow has been replaced many times" {
+  var ids = List.filled_by(1000, i => numbered(i))
+  var table = full_table(ids)
+  for turn in 0..50_000 {
+    at = turn * 37 % 1000
+    table.remove(table.slot_of(ids[at]) else panic("the flow is remembered"))
+    ids[at] = numbered(1000 + turn)
+    expect table.add(Entry { id: ids[at], lane: 0, time: 0 })
+  }
+
+  table.expect_short_chains(ids)
+}

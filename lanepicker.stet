@@ -284,6 +284,66 @@ pub fn Picker.place(edit self, dscp: Dscp, flow: [u8], time: Int) -> Placement? 
   Placement { lane, outcome: if was_added { :new } else { :unremembered } }
 }
 
+// Forgets one flow, and returns whether it was remembered.
+pub fn Picker.forget(edit self, dscp: Dscp, flow: [u8]) -> ignorable Bool {
+  spec forgotten = FlowId.of(u8(dscp), flow)
+
+  claim result == ((old self).memory_of(dscp, flow) is not none) and @memory_of(dscp, flow) is none
+  claim every other: FlowId {
+    other == forgotten or @recall(other) == (old self).recall(other)
+  }
+
+  claim @flow_count() == (old self).flow_count() - Int(result) and @has_settings_of(old self)
+  claim never allocates
+  claim never frees
+  claim terminates
+
+  id = FlowId.of(u8(dscp), flow) else return false
+  slot = @flows.slot_of(id) else return false
+  @flows.remove(slot)
+  true
+}
+
+// Forgets every flow whose time is earlier than this one, and returns how many there were.
+pub fn Picker.forget_before(edit self, time: Int) -> ignorable Size {
+  claim every id: FlowId {
+    match (old self).recall(id) {
+      some(was) if was.time >= time => @recall(id) == was
+      else => @recall(id) is none
+    }
+  }
+
+  claim result == (old self).flow_count() - @flow_count() and @has_settings_of(old self)
+  claim never allocates
+  claim never frees
+  claim terminates
+
+  @flows.remove_where(entry => entry.time < time)
+}
+
+// Forgets every flow on a lane, whatever its class, and returns how many there were.
+pub fn Picker.forget_lane(edit self, lane: Int) -> ignorable Size fails NoSuchLane {
+  claim fails == not (old self).has_lane(lane)
+  claim if fails NoSuchLane { lane: named } { named == lane and identical(self, old self) }
+  claim if succeeds {
+    every id: FlowId {
+      match (old self).recall(id) {
+        some(was) if was.lane != lane => @recall(id) == was
+        else => @recall(id) is none
+      }
+    }
+  }
+
+  claim if succeeds { result == (old self).flow_count() - @flow_count() }
+  claim @has_settings_of(old self)
+  claim never allocates
+  claim never frees
+  claim terminates
+
+  if not @has_lane(lane) { fail NoSuchLane { lane } }
+  @flows.remove_where(entry => entry.lane == lane)
+}
+
 // Returns how many flows are remembered in all.
 pub fn Picker.flow_count(self) -> Size {
   claim never allocates

@@ -43,6 +43,7 @@ test "a lane that the port doesn't have is refused, and nothing changes" {
   expect picker.bring_up(lane) fails NoSuchLane { lane: named } and named == lane
   expect picker.start_draining(lane) fails NoSuchLane { lane: named } and named == lane
   expect picker.stop_draining(lane) fails NoSuchLane { lane: named } and named == lane
+  expect picker.forget_lane(lane) fails NoSuchLane { lane: named } and named == lane
   expect picker.usable_lanes(voice) == [0] and not picker.is_up(lane)
   expect not picker.is_draining(lane) and picker.flow_count_on(lane) == 0
 }
@@ -488,4 +489,80 @@ test "a full port's flows move at most once when a lane goes out and comes back"
   expect picker.tally(flows) == Map.of_pairs([(Outcome.kept, 65_536)])
   counts = all_lanes(8).map(lane => Int(picker.flow_count_on(lane)))
   expect counts == [9438, 9392, 9254, 0, 9241, 9506, 9320, 9385]
+}
+
+fn calls(first_port: Int, count: Size) -> List<List<u8>> {
+  List.filled_by(count, i => call(first_port + i))
+}
+
+test "a draining lane keeps its flows, gets no new ones, and empties as they're forgotten" {
+  var picker = port_with_room(16)
+  _ = picker.place_each(eight_flows())
+  picker.start_draining(6)
+  expect picker.place_each(eight_flows()) == all_with(:kept, [6, 4, 6, 3, 2, 1, 6, 2])
+  expect picker.pick_each(eight_flows()) == [0, 4, 4, 3, 2, 1, 3, 2]
+  expect picker.place_each(calls(40_008, 8)) == all_with(:new, [3, 3, 5, 1, 1, 1, 1, 0])
+
+  picker.take_down(6)
+  picker.bring_up(6)
+  expect picker.is_draining(6) and picker.flow_count_on(6) == 3
+
+  for source_port in [40_000, 40_002, 40_006] { expect picker.forget(voice, call(source_port)) }
+  expect picker.flow_count_on(6) == 0 and picker.flow_count() == 13
+  expect picker.place_each([call(40_000)]) == "new 0"
+
+  expect picker.start_draining(8) fails NoSuchLane { lane: 8 }
+  expect picker.forget_lane(8) fails NoSuchLane { lane: 8 }
+}
+
+test "a full port pushes no flow out, and has room again once one is forgotten" {
+  var picker = port_with_room(3)
+  expect picker.place_each(calls(40_000, 4)) == "new 6, new 4, new 6, unremembered 3"
+  picker.take_down(6)
+  expect picker.place_each(calls(40_000, 4)) == "moved 0, kept 4, moved 4, unremembered 3"
+
+  expect picker.forget(voice, call(40_001))
+  expect not picker.forget(voice, call(40_001))
+  expect picker.place_each([call(40_003), call(40_001)]) == "new 3, unremembered 4"
+}
+
+test "flows are forgotten by their latest time, and not by their last" {
+  var picker = port_with_room(16)
+  for (source_port, time) in [(40_000, 10), (40_001, 20), (40_002, 30), (40_001, 5)] {
+    _ = picker.place(voice, call(source_port), time)
+  }
+
+  expect picker.forget_before(20) == 1
+  expect picker.forget_before(21) == 1
+  answers = calls(40_000, 3).map(flow => describe(picker.place(voice, flow, 40)))
+  expect answers.join(", ") == "new 6, new 4, kept 6"
+}
+
+test "a time may be any number, and doesn't advance while the class has no lane" {
+  var picker = port_with_room(16)
+  _ = picker.place(voice, "first", Int.min_value())
+  _ = picker.place(voice, "last", Int.max_value())
+  picker.set_allowed(voice, [])
+  expect picker.place(voice, "first", Int.max_value()) is none
+
+  expect picker.forget_before(Int.min_value()) == 0
+  expect picker.forget_before(Int.max_value()) == 1
+  expect picker.forget(voice, "last")
+}
+
+test "forgetting a flow that's too long doesn't forget the one that it starts with" {
+  var picker = port_with_room(16)
+  _ = picker.place(voice, [7; 40], 0)
+  expect not picker.forget(voice, [7; 41]) and picker.flow_count() == 1
+}
+
+test "a new key moves no remembered flow until its lane's flows are forgotten" {
+  var picker = port_with_room(16)
+  _ = picker.place_each(eight_flows())
+  picker.set_key(other_key())
+  expect picker.place_each(eight_flows()) == all_with(:kept, [6, 4, 6, 3, 2, 1, 6, 2])
+
+  expect picker.forget_lane(6) == 3
+  expect picker.place_each(eight_flows())
+    == "new 2, kept 4, new 6, kept 3, kept 2, kept 1, new 1, kept 2"
 }

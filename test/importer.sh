@@ -79,6 +79,7 @@ write_program 'picker.set_allowed(0, [0, 1])
   _ = (picker.has_lane(0), picker.is_up(0), picker.allows(0, 0), picker.is_usable(0, 0))
   _ = picker.pick(0, "flow")
   _ = picker.place(0, "flow", 0)
+  _ = (picker.forget(0, "flow"), picker.forget_before(0), picker.forget_lane(0))
   _ = (picker.flow_count(), picker.flow_count_on(0))
   trace(key)
   trace(picker)'
