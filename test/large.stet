@@ -1,7 +1,7 @@
 // Takes a lane down and changes the key, under a million flows on a usual port, and under fewer on
-// one far wider than that.
+// one far wider than that. It does both with remembered flows too, and drains a lane.
 
-import lanepicker { Key, Picker }
+import lanepicker { Key, Outcome, Picker }
 
 fn check_take_down(lane_count: Size, flow_count: Size) {
   var picker = Picker.new(Key.new("only for testing"), lane_count)
@@ -38,9 +38,52 @@ fn check_key_change(lane_count: Size, flow_count: Size) {
   }
 }
 
+// Returns a flow of the largest size that's remembered.
+fn long_flow(number: Int) -> [u8; 40] {
+  var flow = [u8(0); 40]
+  flow[32..].copy_from(u64(number).be_bytes())
+  flow
+}
+
+// Places a flow, with its number as the time, and returns its lane.
+fn expect_placed(edit picker: Picker, number: Int, expected: Outcome) -> Int {
+  placement = picker.place(63, long_flow(number), number) else panic("flow {number} has no lane")
+  if placement.outcome != expected { panic("flow {number} is {placement.outcome.name}") }
+  placement.lane
+}
+
+fn check_full_room(lane_count: Size, room: Size) {
+  var picker = Picker.new(Key.new("only for testing"), lane_count, room)
+  picker.set_allowed(63, List.filled_by(lane_count, lane => lane))
+  lanes = List.filled_by(room, i => expect_placed(edit picker, i, :new))
+  _ = expect_placed(edit picker, room, :unremembered)
+
+  drained = lanes[0]
+  picker.start_draining(drained)
+  picker.set_key(Key.new("also for testing"))
+  for i, lane in lanes {
+    if expect_placed(edit picker, i, :kept) != lane { panic("flow {i} is on the wrong lane") }
+  }
+
+  // Every flow is replaced by a new one, while the room stays full.
+  for i in 0..room {
+    if not picker.forget(63, long_flow(i)) { panic("flow {i} was lost") }
+    _ = expect_placed(edit picker, room + i, :new)
+  }
+
+  if picker.flow_count_on(drained) != 0 { panic("the draining lane has flows") }
+  idle = picker.forget_before(room + room / 2)
+  if idle != room / 2 { panic("{idle} flows were idle") }
+  var rest = 0
+  for lane in 0..lane_count { rest += picker.forget_lane(lane) }
+  if idle + rest != room or picker.flow_count() != 0 { panic("the counts are wrong") }
+}
+
 fn main() {
   check_take_down(8, 1_000_000)
   check_take_down(100_000, 100)
   check_key_change(8, 1_000_000)
   check_key_change(100_000, 100)
+  check_full_room(8, 1_000_000)
+  check_full_room(100_000, 100)
 }
