@@ -32,15 +32,15 @@ pub type Outcome =
 pub data Placement { lane: Int, outcome: Outcome }
 
 // One port's lanes, which are numbered from 0. `up` and `draining` are indexed by lane, and
-// `allowed` by class.
+// `allowed` by class. Unlike a claim, the `where` spares `pick` a bounds check for each lane.
 pub type Picker {
   key: Key,
   up: List<Bool>,
   draining: List<Bool>,
   allowed: List<List<Int>>,
   flows: Table,
-}
-  claim @draining.size == @up.size and @flows.lane_count() == @up.size
+} where draining.size == up.size
+  claim @flows.lane_count() == @up.size
   claim @flows.has_key(@key)
   claim @allowed.size == class_count
   claim every lanes in @allowed {
