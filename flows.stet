@@ -79,6 +79,13 @@ internal spec fn Table.recall(self, id: FlowId) -> Entry? {
   try @slots.first_where(held => held is some(entry) and entry.id == id)
 }
 
+// These count the flows one by one, and know nothing of the running totals.
+internal spec fn Table.recount(self) -> Int { @slots.count(held => held is not none) }
+
+internal spec fn Table.recount_on(self, lane: Int) -> Int {
+  @slots.count(held => is_on(held, lane))
+}
+
 internal spec fn Table.has_key(self, key: Key) -> Bool { identical(@key, key) }
 
 internal spec fn Table.has_shape_of(self, other: Table) -> Bool {

@@ -266,6 +266,7 @@ pub fn Picker.place(edit self, dscp: Dscp, flow: [u8], time: Int) -> Placement? 
   claim @has_settings_of(before)
   claim never allocates
   claim never frees
+  claim never panics
   claim terminates
 
   id = FlowId.of(u8(dscp), flow)
@@ -296,6 +297,7 @@ pub fn Picker.forget(edit self, dscp: Dscp, flow: [u8]) -> ignorable Bool {
   claim @flow_count() == (old self).flow_count() - Int(result) and @has_settings_of(old self)
   claim never allocates
   claim never frees
+  claim never panics
   claim terminates
 
   id = FlowId.of(u8(dscp), flow) else return false
@@ -316,6 +318,7 @@ pub fn Picker.forget_before(edit self, time: Int) -> ignorable Size {
   claim result == (old self).flow_count() - @flow_count() and @has_settings_of(old self)
   claim never allocates
   claim never frees
+  claim never panics
   claim terminates
 
   @flows.remove_where(entry => entry.time < time)
@@ -338,6 +341,7 @@ pub fn Picker.forget_lane(edit self, lane: Int) -> ignorable Size fails NoSuchLa
   claim @has_settings_of(old self)
   claim never allocates
   claim never frees
+  claim never panics
   claim terminates
 
   if not @has_lane(lane) { fail NoSuchLane { lane } }
@@ -346,8 +350,10 @@ pub fn Picker.forget_lane(edit self, lane: Int) -> ignorable Size fails NoSuchLa
 
 // Returns how many flows are remembered in all.
 pub fn Picker.flow_count(self) -> Size {
+  claim result == @flows.recount()
   claim never allocates
   claim never frees
+  claim never panics
   claim terminates
 
   @flows.count()
@@ -355,8 +361,10 @@ pub fn Picker.flow_count(self) -> Size {
 
 // Returns how many flows are remembered on a lane, whether or not it's usable.
 pub fn Picker.flow_count_on(self, lane: Int) -> Size {
+  claim result == @flows.recount_on(lane)
   claim never allocates
   claim never frees
+  claim never panics
   claim terminates
 
   if @has_lane(lane) { @flows.count_on(lane) } else { 0 }

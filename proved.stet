@@ -2,7 +2,8 @@
 // can't import it.
 
 import siphash
-import ./lanepicker { Dscp, Key, Picker }
+import ./flows { FlowId }
+import ./lanepicker { Dscp, Key, Picker, Placement }
 
 // The score that README.md describes, from the definition of SipHash. It mustn't call the hashes in
 // keys.stet, since it's what checks them.
@@ -217,6 +218,84 @@ pub fn a_new_key_strands_no_flow_and_opens_no_lane(
     some(lane) => earlier.allows(dscp, lane) and earlier.is_up(lane)
     none => earlier.pick(dscp, flow) is none
   }
+}
+
+// It's judged by the settings from before the call.
+pub fn placing_strands_no_flow_and_opens_no_lane(
+  edit picker: Picker,
+  dscp: Dscp,
+  flow: [u8],
+  time: Int,
+  lane: Int,
+) -> Bool {
+  claim succeeds and result
+
+  earlier = copy picker
+  match picker.place(dscp, flow, time) {
+    some(placement) => earlier.allows(dscp, placement.lane) and earlier.is_up(placement.lane)
+    none => not earlier.allows(dscp, lane) or not earlier.is_up(lane)
+  }
+}
+
+// The other flow may differ only in its class, its size or one byte.
+pub fn no_flow_disturbs_another(
+  edit picker: Picker,
+  dscp: Dscp,
+  flow: [u8],
+  other_class: Dscp,
+  other: [u8],
+  is_forgotten: Bool,
+  time: Int,
+) {
+  require dscp != other_class or flow != other
+
+  claim picker.memory_of(dscp, flow) == (old picker).memory_of(dscp, flow)
+
+  if is_forgotten {
+    picker.forget(other_class, other)
+  } else {
+    _ = picker.place(other_class, other, time)
+  }
+}
+
+pub type Change =
+  | allow(Dscp, List<Int>)
+  | take_down(Int)
+  | bring_up(Int)
+  | start_draining(Int)
+  | stop_draining(Int)
+  | set_key(Key)
+
+// It holds whether or not the change is refused.
+pub fn no_change_touches_a_remembered_flow(edit picker: Picker, change: Change) {
+  claim every id: FlowId { picker.recall(id) == (old picker).recall(id) }
+  claim picker.room() == (old picker).room()
+
+  match change {
+    :allow(dscp, lanes) => picker.set_allowed(dscp, lanes)
+    :take_down(lane) => picker.take_down(lane)
+    :bring_up(lane) => picker.bring_up(lane)
+    :start_draining(lane) => picker.start_draining(lane)
+    :stop_draining(lane) => picker.stop_draining(lane)
+    :set_key(key) => picker.set_key(key)
+  }
+}
+
+// This uses only the answers that a caller sees, so it doesn't depend on what `recall` says.
+pub fn a_running_flow_stays_while_its_lane_is_usable(
+  edit picker: Picker,
+  dscp: Dscp,
+  flow: [u8],
+  time: Int,
+  change: Change,
+  later: Int,
+) -> Bool {
+  claim succeeds and result
+
+  first = picker.place(dscp, flow, time) else return true
+  no_change_touches_a_remembered_flow(edit picker, change) catch _ {}
+  if first.outcome == :unremembered or not picker.is_usable(dscp, first.lane) { return true }
+  picker.place(dscp, flow, later) == Placement { lane: first.lane, outcome: :kept }
 }
 
 // Each of these calls returns or is refused, whatever it's given. `must not panic` doesn't say so,
