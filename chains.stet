@@ -66,9 +66,10 @@ internal fn Chains.find(self, bucket: Size, passes: fn(Size) -> Bool) -> Size? {
   none
 }
 
+// Puts a slot in a bucket. With a `proved require` here, an importer couldn't prove
+// `must not panic`.
 internal fn Chains.link(edit self, slot: Size, bucket: Size) {
-  require slot < @slot_count() and bucket < @bucket_count()
-  proved require @bucket_of(slot) is none
+  require slot < @slot_count() and bucket < @bucket_count() and @bucket_of(slot) is none
 
   claim @bucket_of(slot) == bucket and @matches_except_at(old self, slot)
 

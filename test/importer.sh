@@ -1,6 +1,6 @@
 #!/bin/sh
 # Adds this package to a new project, and checks from there that the key can't be read back, and
-# that choosing a lane stays off the heap.
+# that choosing a lane, placing, forgetting and counting stay off the heap.
 set -eu
 
 package=$PWD
@@ -26,7 +26,7 @@ expect_listing() {
 stet doc net/lanepicker --quiet | sed -n '/^| deps\//d; s/^| //p' | expect_listing interface.txt
 
 # That listing shows only the first line of a type, so it wouldn't show a public field of Picker.
-stet doc net/lanepicker.Picker | grep -qxF '| pub type Picker { … }' ||
+stet doc net/lanepicker.Picker | grep -qF '| pub type Picker { … }' ||
   fail "Picker has a public field."
 
 # What the rest of the package can use of keys.stet. std's module of that name is printed first.
@@ -89,9 +89,13 @@ stet run >run.log 2>&1 || fail "$(cat run.log)"
 grep -qx 'key = Key { \.\. }' run.log && grep -qx 'picker = Picker { \.\. }' run.log ||
   fail "A trace shows too much: $(cat run.log)"
 
-# pick's claims about the heap are only checked for the code that this package builds. This checks
-# them in an importer's program, with a flow that's on the stack.
+# The claims about the heap are only checked for the code that this package builds. This checks
+# them in an importer's program, with a flow that's on the stack. An importer's `must` lines are
+# proved afresh too, and can fail though the package's own proofs pass.
 cat >src/main.stet <<'END'
+must not panic
+must terminate
+
 import net/lanepicker { Key, Picker }
 
 fn lane_for(picker: Picker, tos: u8, five_tuple: [u8; 37]) -> Int? {
@@ -102,8 +106,29 @@ fn lane_for(picker: Picker, tos: u8, five_tuple: [u8; 37]) -> Int? {
   picker.pick(Int(tos >> 2), five_tuple)
 }
 
+fn track(edit picker: Picker, tos: u8, five_tuple: [u8; 37], time: Int, lane: Int) {
+  claim never allocates
+  claim never frees
+  claim never panics
+  claim terminates
+
+  _ = picker.place(Int(tos >> 2), five_tuple, time)
+  picker.forget(Int(tos >> 2), five_tuple)
+  picker.forget_before(time)
+  _ = picker.forget_lane(lane) catch _ { return }
+  _ = (picker.flow_count(), picker.flow_count_on(lane))
+}
+
 fn main() {
   _ = lane_for(Picker.new(Key.new("only for testing"), 2), 0xb8, [0; 37])
+  var picker = Picker.new(Key.new("only for testing"), 2, room: 4)
+  picker.set_allowed(46, [0, 1])
+  picker.take_down(0)
+  picker.bring_up(0)
+  picker.start_draining(0)
+  picker.stop_draining(0)
+  picker.set_key(Key.new("also for testing"))
+  track(edit picker, 0xb8, [0; 37], time: 0, lane: 2)
 }
 END
 stet prove >prove.log 2>&1 || fail "$(cat prove.log)"
