@@ -1,5 +1,5 @@
 # lanepicker
-Chooses a switch port's transmit queue, or *lane*, for each new flow. It spreads flows over the lanes that their DSCP class allows, by rendezvous hashing under a secret key, so taking a lane out moves only the flows that were on it.
+Chooses a switch port's transmit queue, or *lane*, for each new flow. It spreads flows over the lanes that their DSCP class allows, by rendezvous hashing under a secret key, so taking a lane out moves only the flows that were on it. A port can also remember its flows, so that they stay put when a lane comes back or is drained.
 
 Add it to your project with `stet add path/to/this/folder net/lanepicker`, and then:
 
@@ -28,48 +28,120 @@ fn main() {
 | Call | What it does |
 |-|-|
 | `Key.new(bytes)` | Seals a key. It fails with `WrongKeySize` unless there are 16 bytes, and then with `BlankKey` if they're all the same. |
-| `Picker.new(key, lane_count)` | Makes a port whose lanes are numbered from 0. All are up, and no class may use any yet. |
+| `Picker.new(key, lane_count, room)` | Makes a port whose lanes are numbered from 0. All are up, and no class may use any yet. It can remember `room` flows, or none if that's left out. |
 | `set_allowed(dscp, lanes)` | Replaces the lanes that a class may use. |
 | `take_down(lane)`, `bring_up(lane)` | Take a lane out for every class, and put it back. |
-| `set_key(key)` | Gives the port a new key, and keeps its lanes, which are down and what each class allows. It can't fail. |
-| `pick(dscp, flow)` | Returns the flow's lane, or none if the class has no usable one. |
-| `has_lane(lane)`, `is_up(lane)`, `allows(dscp, lane)`, `is_usable(dscp, lane)` | Read the settings. A lane is usable if it's allowed and up. |
+| `start_draining(lane)`, `stop_draining(lane)` | Start and end a drain, which keeps new flows off a lane. |
+| `set_key(key)` | Gives the port a new key, and keeps its settings, its drains and its remembered flows. It can't fail. |
+| `pick(dscp, flow)` | Returns the flow's lane, or none if the class has no usable one. It neither reads nor changes the remembered flows. |
+| `place(dscp, flow, time)` | Returns the flow's `lane` and an `outcome`, and remembers the flow. It returns none, and changes nothing, if the class has no usable lane. |
+| `forget(dscp, flow)` | Forgets a flow, and returns whether it was remembered. |
+| `forget_before(time)`, `forget_lane(lane)` | Forget every flow whose time is earlier, or that's on the lane, and return how many. |
+| `flow_count()`, `flow_count_on(lane)` | Count the remembered flows, in all or on one lane. |
+| `has_lane(lane)`, `is_up(lane)`, `is_draining(lane)`, `allows(dscp, lane)`, `is_usable(dscp, lane)` | Read the settings. A lane is usable if it's allowed and up, even while it's draining. |
 
 Storage that was never written reads as all 0x00 or all 0xff, which is why a blank key is refused. That's the only check of a key's quality, so its bytes still have to be random.
 
-A change that names a lane the port doesn't have fails with `NoSuchLane`, which holds the first such lane, and changes nothing. A `Dscp` is 0 to 63, and passing another number panics, so use `Int(tos >> 2)` for a header's byte, and `Dscp.of(n)` for a number that an operator typed. A negative lane count panics too. Setting a port up uses the heap, and the lane count has no limit but memory, so check one that comes from outside.
+A change that names a lane the port doesn't have fails with `NoSuchLane`, which holds the first such lane, and changes nothing. Such a lane counts no flows, and isn't draining. A `Dscp` is 0 to 63, and passing another number panics, so use `Int(tos >> 2)` for a header's byte, and `Dscp.of(n)` for a number that an operator typed. A negative lane count or room panics too. Setting a port up uses the heap, and those two have no limit but memory, so check one that comes from outside.
 
 The package exports nothing to C, so C firmware needs a small wrapper in Stet, whose `export fn`s make these calls.
 
-demo/main.stet shows flows moving as lanes go down, and bench/main.stet times `pick`. Build either as in `stet build demo/main.stet -o tmp/demo`, and run tmp/demo.
+demo/main.stet shows flows moving as lanes go down, and bench/main.stet times `pick` and `place`. Build either as in `stet build demo/main.stet -o tmp/demo`, and run tmp/demo.
+
+## Keeping flows on their lanes
+Make the port with room, and call `place` instead of `pick`, for every packet if you like. Two flows are the same only if their class and all their bytes are.
+
+| Outcome | The flow | Its lane |
+|-|-|-|
+| `:kept` | is remembered on a usable lane. | That lane |
+| `:moved` | was remembered on a lane that's now down or forbidden. | `pick`'s, where it's now remembered |
+| `:new` | wasn't remembered. | `pick`'s, where it's now remembered |
+| `:unremembered` | can't be remembered, since the room is full or it's over 40 bytes. | `pick`'s, which may differ next time |
+
+A flow is judged only when it's placed, so one that sends nothing while its lane is down is still there when the lane comes back. Its time is the latest that it was placed with, in any unit that you like. Nothing is pushed out and nothing expires, so call `forget` when a flow ends and `forget_before` now and then. Otherwise the room fills, as anyone who can send many flows can make it do, and later flows are unremembered.
+
+### Draining a lane
+A draining lane keeps its remembered flows, and `pick` and `place` pass over it when they choose. This drains one from start to end:
+
+```stet
+import net/lanepicker { Dscp, Key, Picker }
+
+const voice: Dscp = 46
+
+fn send(edit picker: Picker, flow: [u8], time: Int) -> Int {
+  placement = picker.place(voice, flow, time) else panic("this example leaves voice a lane")
+  Console.print("lane {placement.lane}, {placement.outcome.name}")
+  placement.lane
+}
+
+fn main() {
+  var picker = Picker.new(Key.new(Random.bytes(16)), lane_count: 8, room: 65_536)
+  picker.set_allowed(voice, [5, 6, 7])
+  lane = send(edit picker, "first call", time: 0)
+
+  picker.start_draining(lane)
+  _ = send(edit picker, "first call", time: 10)  // It's kept on the draining lane.
+  _ = send(edit picker, "second call", time: 60)  // It's new, on another lane.
+
+  // Forget the flows that have gone quiet, until the lane has none.
+  picker.forget_before(30)
+  if picker.flow_count_on(lane) == 0 {
+    picker.take_down(lane)
+
+    // After the maintenance, the lane takes new flows again. The second call stays where it is.
+    picker.bring_up(lane)
+    picker.stop_draining(lane)
+  }
+}
+```
+
+Taking a lane down and bringing it up doesn't end a drain, and nor does a new key. If all of a class's usable lanes are draining, it chooses among them as if none were, so give it another lane or the drain may never finish. Unremembered flows aren't counted, and leave a lane as soon as its drain starts. To end a drain that a long flow is holding up, take the lane down, which moves each flow when it's next placed.
+
+### Time and memory
+Room for a flow takes 105 bytes, whatever the flow's size, and all of it is allocated when the port is made. So room for 65,536 takes 6.6 MiB.
+
+These times are for IPv4 flows in a random order, on a full port with 8 lanes, on a recent Xeon. The number of steps doesn't grow with the room, but a large table doesn't fit in the processor's caches.
+
+| Room | Placing a kept flow | Placing an unremembered one | Forgetting one and placing it as new |
+|-:|-:|-:|-:|
+| 1,024 | 90 ns | 180 ns | 280 ns |
+| 65,536 | 370 ns | 360 ns | 650 ns |
+| 1,048,576 | 590 ns | 560 ns | 870 ns |
+
+Three calls go through the whole room. With room for a million, `forget_before` and `forget_lane` take 10 to 30 ms. `set_key` takes about 200 ms if that room is full, since it indexes the flows under the new key, so that knowing the old one doesn't help anyone to slow the port down.
 
 ## How a lane is chosen
-The flow's digest is SipHash-2-4 of its bytes. A lane's score is SipHash-1-3 of the eight little-endian bytes of `digest ^ lane`, under the same key. The usable lane with the highest score wins, and a tie goes to the lower lane. On a recent Xeon, an IPv4 flow takes about 45 ns with 2 lanes to choose from, 105 ns with 8, and 690 ns with 64.
+The flow's digest is SipHash-2-4 of its bytes. A lane's score is SipHash-1-3 of the eight little-endian bytes of `digest ^ lane`, under the same key. The usable lane with the highest score wins, and a tie goes to the lower lane. Draining lanes are left out, unless all the usable ones are draining. On a recent Xeon, an IPv4 flow takes about 45 ns with 2 lanes to choose from, 105 ns with 8, and 690 ns with 64.
 
-A port doesn't remember flows. When a lane comes back, `pick` gives it its share of the flows again, including ones that began while it was down. To keep a running flow where it is, store its first answer, and ask again only when `is_usable` says that its lane has gone.
+When a lane comes back, `pick` gives it its share of the flows again, including ones that began while it was down. To keep a running flow where it is, use `place`.
 
 The key stops an attacker from working out where a flow will go. It can't stop one who can see which lane each flow took, and keeps only those that landed together. Those flows land together on every port with the same key and lanes, so give each port its own key.
 
-To scatter such flows, call `set_key` with a key made from new random bytes, and store those in place of the old ones. Most flows then get a different lane when asked again, about seven in eight on eight lanes. A flow whose first answer you stored stays where it is until you ask again.
+To scatter such flows, call `set_key` with a key made from new random bytes, and store those in place of the old ones. Most flows then get a different lane when asked again, about seven in eight on eight lanes. Remembered flows stay where they are, so then call `forget_lane` on the lane that they were aimed at.
 
 ## What's proved
 For every key, flow and port:
 - A key is refused for its size exactly when it doesn't have 16 bytes, and as blank exactly when it has 16 that are all the same. No `Key` holds such bytes, so no port does.
-- The chosen lane is one that the class allows and that is up, and the answer is none only if there's no such lane.
-- It's the lane that "How a lane is chosen" describes, so all 16 bytes of the key, and every byte of a flow of any size, go into the hash.
-- The same key, flow and usable lanes give the same answer, whatever the class's number or the port's history.
-- Taking a lane down moves only the flows that were on it.
-- Bringing a lane up moves flows only onto that lane, and taking down a lane that was up and bringing it back restores every answer.
-- Changing a class's lanes moves a flow only off a lane that was removed or onto one that was added, and moves no flow of another class.
-- Changing a class's lanes or a lane's state does what was asked, and alters no other setting. It's refused only for a lane that the port doesn't have, and the refusal names that lane.
-- Changing a port's key is never refused, and alters nothing else about it, so no flow goes to a lane that was down or forbidden. Every answer is then the one that a new port with that key and those settings would give, so giving a port the key that it already has moves nothing.
-- `pick` never allocates or frees memory, never panics, and always ends.
+- The lane that `pick` or `place` gives is one that the class allows and that is up, and the answer is none only if there's no such lane, whatever is draining.
+- `pick`'s lane is the one that "How a lane is chosen" describes, so all 16 bytes of the key, and every byte of a flow of any size, go into the hash.
+- `pick` gives the same answer for the same key, flow, usable lanes and drains among them, whatever the class's number, the port's history or the flows that it remembers.
+- Taking a lane down, or starting to drain it, changes `pick`'s answer only for the flows that were on it.
+- For `pick`, bringing a lane up moves flows only onto that lane, and taking down a lane that was up and bringing it back restores every answer.
+- For `pick`, changing a class's lanes moves a flow only off a lane that was removed or onto one that was added, and moves no flow of another class.
+- Changing a class's lanes or whether a lane is up or draining does what was asked, and alters no other setting and no remembered flow. It's refused only for a lane that the port doesn't have, and the refusal names that lane.
+- Changing a port's key is never refused, and alters no setting and no remembered flow, so no flow goes to a lane that was down or forbidden. Every answer of `pick` is then the one that a new port with that key and those settings would give, so giving a port the key that it already has moves nothing.
+- `place` gives the outcome and the lane that "Keeping flows on their lanes" describes, and remembers that lane and the later time. So a remembered flow changes lane only when its own is down or forbidden, and room for N holds any N flows of up to 40 bytes. If the answer is none or unremembered, nothing changes.
+- Placing or forgetting one flow alters no setting, and no flow that differs from it in class or bytes.
+- Each way of forgetting forgets exactly the flows that it names, and its answer is right. `forget_lane` is refused only for a lane that the port doesn't have.
+- The counts are exact, and no flow is remembered twice.
+- `pick`, placing, forgetting and counting never allocate or free memory, never panic, and always end.
 - Making a key or a port, and changing a port's key or settings, never panic and always end, as long as there's enough memory.
 
-The proofs take Stet's `siphash` to match its definition, and say nothing of timing. The compiler checks the rule about memory for native builds, and not for JavaScript. To have it checked in your own program, put `claim never allocates` and `claim never frees` on the function that calls `pick`, as test/importer.sh does. A number that you pass as a `Dscp` or a lane count is checked at run time, unless the compiler can prove that it's in range.
+The proofs take Stet's `siphash` to match its definition, and say nothing of timing. The compiler checks the rule about memory for native builds, and not for JavaScript. To have it checked in your own program, put `claim never allocates` and `claim never frees` on the function that makes those calls, as test/importer.sh does. A number that you pass as a `Dscp`, a lane count or a room is checked at run time, unless the compiler can prove that it's in range.
 
 ## What's only tested
 - Flows spread evenly, including IPv4 and IPv6 5-tuples that differ in any one byte, flows that leave a downed lane, and those that were crafted for another key or collected before a change of key. These tests use a few fixed keys. That nobody can predict a lane without the key rests on SipHash, and isn't proved.
+- Placing or forgetting one flow takes few steps on average, whatever the room. Each walks one chain of a hash table. The tests measure the chains of full tables, including after long use, with the same bytes in every class, and with flows that were crafted for an earlier key. That nobody without the key can craft a long chain rests on SipHash. The times and the memory above were measured by hand.
 - Stet's definition of SipHash, which the proofs start from, is the standard one, so answers stay the same from one release to the next. Hashes and lanes are compared with fixed values from a separate implementation.
 - Changing one port's key leaves other ports with the old key alone.
 - An importer can't read a key back, old or new. The compiler keeps a `Key`'s bytes inside keys.stet, but can't tell whether a function there gives them away. So test/importer.sh, which `stet test --scripts` runs, fails on any change to the package's interface or that file's. It also tries to read, print, compare and serialize a key from another project, and checks that no call can log or send anything. The bytes that you made the key from are still yours to protect.
