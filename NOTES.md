@@ -1,6 +1,16 @@
 # Notes
+## Open questions
+The ticket for `restore` doesn't mention a flow that's already remembered, as one is if it's placed
+before its turn to be restored.
+- Should restoring it on another lane move it? That would break rule 10, so it isn't restored and
+  nothing changes, even if its own lane is down or forbidden. To move it, forget it first.
+- Should restoring it on its own lane keep the later time, as `place` does, and work in a full room?
+  The ticket is followed to the letter: it gets the time that's given, even an earlier one, and a
+  full room restores nothing.
+
 ## What must always hold
-1. A flow is only ever sent to a lane that its class allows and that is up.
+1. A flow is only ever sent to a lane that its class allows and that is up, even if it was restored
+   on another.
 2. I'm told that there's no lane exactly when the class has no usable one. A draining lane is usable,
    so draining never leaves a class without a lane.
 3. `pick`'s answer depends only on the key, the flow, the usable lanes and which of those are
@@ -9,8 +19,8 @@
    `pick`, and moves no remembered flow.
 5. Flows spread evenly, and nobody without the key can tell where an untried flow will go.
 6. No code outside the package can read a key back, old or new.
-7. Choosing a lane, placing, forgetting and counting never allocate or free memory, never panic and
-   always end.
+7. Choosing a lane, placing, restoring, forgetting and counting never allocate or free memory, never
+   panic and always end.
 8. A key whose 16 bytes are all the same never reaches a port. Any other 16 bytes are accepted, and
    give the same lanes in every release.
 9. Changing a port's key changes nothing else about it, and nothing about any other port. It can't
@@ -20,8 +30,9 @@
 11. Room for N holds any N flows of up to 40 bytes, and the counts of remembered flows are exact.
 12. A draining lane is chosen only if all of the class's usable lanes are draining. Draining and
     being down are separate, and neither changes the other.
-13. Placing or forgetting one flow takes no more steps on average as the room grows, even when it's
-    full, after long use, or with flows that were crafted without the port's present key.
+13. Placing, restoring or forgetting one flow takes no more steps on average as the room grows, even
+    when it's full, after long use, or with flows that were crafted without the port's present key.
+14. Restoring a flow changes no setting and no other flow. If it isn't restored, nothing changes.
 
 ## Other rules
 - A flow is any bytes that the caller chooses. The package doesn't parse packets.
@@ -37,3 +48,5 @@
 - Starting and stopping a drain aren't counted either, and a lane that's down may be drained.
 - A time is any Int, in any unit, and may be negative or earlier than the last one given.
 - A flow of over 40 bytes is never remembered, so forgetting it answers that it wasn't.
+- A flow may be restored on any lane that the port has. Any other lane is refused first, so even if
+  the room is full or the flow is too long.
