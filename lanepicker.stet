@@ -285,6 +285,52 @@ pub fn Picker.place(edit self, dscp: Dscp, flow: [u8], time: Int) -> Placement? 
   Placement { lane, outcome: if was_added { :new } else { :unremembered } }
 }
 
+// Remembers a flow on the lane that it had before a restart, whether or not that lane is usable.
+// Returns false, and changes nothing, if the room is full, the flow is over 40 bytes, or it's
+// already remembered on another lane.
+pub fn Picker.restore(edit self, dscp: Dscp, flow: [u8], lane: Int, time: Int) -> Bool
+    fails NoSuchLane {
+  spec before = old self
+  spec restored = FlowId.of(u8(dscp), flow)
+  spec known = before.memory_of(dscp, flow)
+
+  claim fails == not before.has_lane(lane)
+  claim if fails NoSuchLane { lane: named } { named == lane }
+  claim if succeeds {
+    result
+      == (before.flow_count() < before.room()
+        and flow.size <= 40
+        and not (known is some(was) and was.lane != lane))
+  }
+
+  claim if succeeds and result {
+    @memory_of(dscp, flow) is some(now)
+      and now.lane == lane
+      and now.time == time
+      and @flow_count() == before.flow_count() + Int(known is none)
+  } else {
+    identical(self, before)
+  }
+
+  claim every other: FlowId { other == restored or @recall(other) == before.recall(other) }
+  claim @has_settings_of(before)
+  claim never allocates
+  claim never frees
+  claim never panics
+  claim terminates
+
+  if not @has_lane(lane) { fail NoSuchLane { lane } }
+  if @flows.count() == @flows.room() { return false }
+  id = FlowId.of(u8(dscp), flow) else return false
+  if @flows.slot_of(id) is some(slot) {
+    // The flow may have been placed since the restart, and moving it again would reorder packets.
+    if @flows.entry(slot).lane != lane { return false }
+    @flows.remove(slot)
+  }
+
+  @flows.add(Entry { id, lane, time })
+}
+
 // Forgets one flow, and returns whether it was remembered.
 pub fn Picker.forget(edit self, dscp: Dscp, flow: [u8]) -> ignorable Bool {
   spec forgotten = FlowId.of(u8(dscp), flow)

@@ -45,6 +45,7 @@ test "a lane that the port doesn't have is refused, and nothing changes" {
   expect picker.start_draining(lane) fails NoSuchLane { lane: named } and named == lane
   expect picker.stop_draining(lane) fails NoSuchLane { lane: named } and named == lane
   expect picker.forget_lane(lane) fails NoSuchLane { lane: named } and named == lane
+  expect picker.restore(voice, "call", lane, 0) fails NoSuchLane { lane: named } and named == lane
   expect picker.usable_lanes(voice) == [0] and not picker.is_up(lane)
   expect not picker.is_draining(lane) and picker.flow_count_on(lane) == 0
 }
@@ -675,4 +676,121 @@ test "a new key moves no remembered flow until its lane's flows are forgotten" {
   expect picker.forget_lane(6) == 3
   expect picker.place_each(eight_flows())
     == "new 2, kept 4, new 6, kept 3, kept 2, kept 1, new 1, kept 2"
+}
+
+test "restored flows are counted and kept, whichever lanes the key would choose" {
+  var picker = port_with_room(16)
+  lanes: List<Int> = [0, 4, 4, 3, 2, 1, 3, 2]
+  for i, flow in eight_flows() { expect picker.restore(voice, flow, lanes[i], time: 0) }
+  expect picker.flow_count() == 8 and picker.flow_count_on(4) == 2 and picker.flow_count_on(6) == 0
+  expect picker.place_each(eight_flows()) == all_with(:kept, lanes)
+  expect picker.pick_each(eight_flows()) == [6, 4, 6, 3, 2, 1, 6, 2]
+}
+
+test "a flow is restored on a draining lane, which goes on draining" {
+  var picker = port_with_room(16)
+  picker.start_draining(6)
+  expect picker.restore(voice, call(40_000), lane: 6, time: 0)
+  expect picker.place_each([call(40_000), call(40_002)]) == "kept 6, new 4"
+  expect picker.flow_count_on(6) == 1 and picker.is_draining(6)
+}
+
+test "flows are restored before the settings are loaded, and judged when they're placed" {
+  var picker = port_with_room(16)
+  picker.set_allowed(voice, [])
+  picker.take_down(2)
+  for (source_port, lane) in [(40_000, 5), (40_001, 7), (40_003, 2)] {
+    expect picker.restore(voice, call(source_port), lane, time: 0)
+  }
+
+  expect picker.place(voice, call(40_000), 0) is none
+  expect picker.flow_count() == 3
+
+  picker.set_allowed(voice, all_lanes(7))
+  expect picker.place_each([call(40_000), call(40_001), call(40_003)]) == "kept 5, moved 4, moved 3"
+}
+
+test "a full port restores no flow until one is forgotten" {
+  var picker = port_with_room(2)
+  expect calls(40_000, 3).map(flow => picker.restore(voice, flow, 7, 0)) == [true, true, false]
+  expect picker.place_each([call(40_002)]) == "unremembered 6"
+  expect picker.restore(voice, call(40_002), lane: 8, time: 0) fails NoSuchLane { lane: 8 }
+
+  expect picker.forget(voice, call(40_000))
+  expect picker.restore(voice, call(40_002), lane: 7, time: 0)
+  expect picker.place_each([call(40_002)]) == "kept 7"
+}
+
+test "a port that's made without room restores nothing" {
+  var picker = voice_picker(8, all_lanes(8))
+  expect not picker.restore(voice, call(40_000), lane: 7, time: 0)
+}
+
+fn Picker.refusal_to_restore(edit self, flow: [u8], lane: Int) -> Text? {
+  _ = @restore(voice, flow, lane, time: 0) catch e { return "{e}" }
+  none
+}
+
+test "restoring checks the lane first, and takes flows of up to 40 bytes" {
+  var picker = port_with_room(16)
+  expect picker.refusal_to_restore(call(40_000), lane: 8) == "the port has no lane 8"
+  expect picker.refusal_to_restore(call(40_000), lane: -1) == "the port has no lane -1"
+  expect picker.refusal_to_restore([0; 41], lane: 8) == "the port has no lane 8"
+  expect not picker.restore(voice, [0; 41], lane: 0, time: 0)
+  expect picker.restore(voice, [0; 40], lane: 0, time: 0)
+  expect picker.restore(voice, [], lane: 0, time: 0)
+  expect picker.flow_count_on(0) == 2 and picker.flow_count() == 2
+}
+
+test "a restored flow has its time, outlasts a new key, and is forgotten with its lane" {
+  var picker = port_with_room(16)
+  expect picker.restore(voice, call(40_000), lane: 7, time: 10)
+  expect picker.restore(voice, call(40_001), lane: 7, time: 20)
+  expect picker.forget_before(20) == 1
+
+  picker.set_key(other_key())
+  expect picker.place_each([call(40_001)]) == "kept 7"
+  expect picker.forget_lane(7) == 1
+  expect picker.place_each([call(40_001)]) == "new 4"
+}
+
+test "a flow is restored only in its own class" {
+  var picker = port_with_room(16)
+  picker.set_allowed(best_effort, [0, 1])
+  expect picker.restore(best_effort, call(40_000), lane: 1, time: 0)
+  expect describe(picker.place(voice, call(40_000), 0)) == "new 6"
+  expect describe(picker.place(best_effort, call(40_000), 0)) == "kept 1"
+}
+
+test "a flow that's placed before its turn isn't restored on another lane until it's forgotten" {
+  var picker = port_with_room(16)
+  expect describe(picker.place(voice, call(40_000), 20)) == "new 6"
+  if each(false, true) { picker.take_down(6) }
+  expect not picker.restore(voice, call(40_000), lane: 0, time: 10)
+  expect picker.flow_count_on(0) == 0 and picker.forget_before(20) == 0
+
+  picker.bring_up(6)
+  expect picker.place_each([call(40_000)]) == "kept 6"
+
+  expect picker.forget(voice, call(40_000))
+  expect picker.restore(voice, call(40_000), lane: 0, time: 10)
+  expect picker.place_each([call(40_000)]) == "kept 0"
+}
+
+test "a flow that's restored on its own lane is counted once, and gets the time that's given" {
+  var picker = port_with_room(16)
+  expect describe(picker.place(voice, call(40_000), 20)) == "new 6"
+  time = each(Int.min_value(), 10, 20, 30)
+  expect picker.restore(voice, call(40_000), lane: 6, time)
+  expect picker.flow_count() == 1 and picker.flow_count_on(6) == 1
+  expect picker.forget_before(time) == 0
+  expect picker.forget_before(time + 1) == 1
+}
+
+test "a full port doesn't restore even a flow that it remembers on that lane" {
+  var picker = port_with_room(1)
+  expect picker.restore(voice, call(40_000), lane: 7, time: 20)
+  expect not picker.restore(voice, call(40_000), lane: 7, time: 10)
+  expect picker.forget_before(20) == 0
+  expect picker.place_each([call(40_000)]) == "kept 7"
 }

@@ -1,6 +1,6 @@
 #!/bin/sh
 # Adds this package to a new project, and checks from there that the key can't be read back, and
-# that choosing a lane, placing, forgetting and counting stay off the heap.
+# that choosing a lane, placing, restoring, forgetting and counting stay off the heap.
 set -eu
 
 package=$PWD
@@ -79,6 +79,7 @@ write_program 'picker.set_allowed(0, [0, 1])
   _ = (picker.has_lane(0), picker.is_up(0), picker.allows(0, 0), picker.is_usable(0, 0))
   _ = picker.pick(0, "flow")
   _ = picker.place(0, "flow", 0)
+  _ = picker.restore(0, "flow", 0, 0)
   _ = (picker.forget(0, "flow"), picker.forget_before(0), picker.forget_lane(0))
   _ = (picker.flow_count(), picker.flow_count_on(0))
   trace(key)
@@ -113,6 +114,7 @@ fn track(edit picker: Picker, tos: u8, five_tuple: [u8; 37], time: Int, lane: In
   claim terminates
 
   _ = picker.place(Int(tos >> 2), five_tuple, time)
+  _ = picker.restore(Int(tos >> 2), five_tuple, lane, time) catch _ { false }
   picker.forget(Int(tos >> 2), five_tuple)
   picker.forget_before(time)
   _ = picker.forget_lane(lane) catch _ { return }

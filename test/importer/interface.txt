@@ -22,6 +22,7 @@ pub fn Picker.stop_draining(edit self, lane: Int) fails NoSuchLane
 pub fn Picker.set_key(edit self, key: Key)
 pub fn Picker.pick(self, dscp: Dscp, flow: [u8]) -> Int?
 pub fn Picker.place(edit self, dscp: Dscp, flow: [u8], time: Int) -> Placement?
+pub fn Picker.restore(edit self, dscp: Dscp, flow: [u8], lane: Int, time: Int) -> Bool fails NoSuchLane
 pub fn Picker.forget(edit self, dscp: Dscp, flow: [u8]) -> ignorable Bool
 pub fn Picker.forget_before(edit self, time: Int) -> ignorable Size
 pub fn Picker.forget_lane(edit self, lane: Int) -> ignorable Size fails NoSuchLane
