@@ -126,6 +126,7 @@ type Step =
   | stop_drain(ModelLane)
   | rekey([u8; 16])
   | place(ModelClass, ModelFlow, ModelTime)
+  | restore(ModelClass, ModelFlow, ModelLane, ModelTime)
   | forget(ModelClass, ModelFlow)
   | forget_before(ModelTime)
   | forget_lane(ModelLane)
@@ -173,6 +174,13 @@ fn Model.place(edit self, dscp: Int, flow: List<u8>, time: Int) -> Placement? {
   Placement { lane: choice, outcome: :new }
 }
 
+fn Model.restore(edit self, dscp: Int, flow: List<u8>, lane: Int, time: Int) -> Bool {
+  if @flows.size == @room or flow.size > 40 { return false }
+  if @flows.get((dscp, flow)) is some(remembered) and remembered.lane != lane { return false }
+  @flows[(dscp, flow)] = Remembered { lane, time }
+  true
+}
+
 fn Model.forget_where(edit self, passes: fn(Remembered) -> Bool) -> Int {
   count = @flows.count((_, remembered) => passes(remembered))
   @flows.retain((_, remembered) => not passes(remembered))
@@ -216,6 +224,10 @@ fn take_step(edit picker: Picker, edit model: Model, step: Step) {
     :place(dscp, at, time) => {
       expect picker.place(dscp, model_flows[at], time) == model.place(dscp, model_flows[at], time)
     }
+    :restore(dscp, at, lane, time) => {
+      flow = model_flows[at]
+      expect picker.restore(dscp, flow, lane, time) == model.restore(dscp, flow, lane, time)
+    }
     :forget(dscp, at) => {
       was_remembered = model.flows.swap_remove((dscp, model_flows[at])) is not none
       expect picker.forget(dscp, model_flows[at]) == was_remembered
@@ -258,7 +270,7 @@ fn busy_step(edit rng: random.Rng) -> Step {
   lane = rng.below(model_lane_count)
   flow = rng.below(model_flows.size)
   time = rng.below(10) - 2
-  match rng.below(30) {
+  match rng.below(35) {
     0 => :allow(dscp, List.filled_by(rng.below(6), _ => ModelLane(rng.below(model_lane_count))))
     1 => :down(lane)
     2 | 3 => :up(lane)
@@ -268,6 +280,7 @@ fn busy_step(edit rng: random.Rng) -> Step {
     7 => :forget_before(time)
     8 => :forget_lane(lane)
     9 | 10 => :forget(dscp, flow)
+    11..=15 => :restore(dscp, flow, lane, time)
     else => :place(dscp, flow, time)
   }
 }
