@@ -1,5 +1,5 @@
 // Times one choice of a lane, for flows the size of IPv4's and IPv6's 5-tuples. Then times
-// placing and forgetting IPv4 flows on full ports of several sizes.
+// placing, restoring and forgetting IPv4 flows on full ports of several sizes.
 
 import lanepicker { Key, Picker }
 import extra/timing
@@ -36,6 +36,13 @@ fn time_placing(key: Key, room: Size) {
     bench.time("forgotten, then new", known, flow => {
       picker.forget(0, flow)
       picker.place(0, flow, 1)
+    })
+
+    bench.time("forgotten, then restored", known, flow => {
+      picker.forget(0, flow)
+      picker.restore(0, flow, lane: Int(flow[0] % 8), time: 1) catch _ {
+        panic("there are 8 lanes")
+      }
     })
   })
 

@@ -1,5 +1,5 @@
 // Takes a lane down and changes the key, under a million flows on a usual port, and under fewer on
-// one far wider than that. It does both with remembered flows too, and drains a lane.
+// one far wider than that. It does both with remembered flows too, drains a lane, and restarts.
 
 import lanepicker { Key, Outcome, Picker }
 
@@ -79,6 +79,26 @@ fn check_full_room(lane_count: Size, room: Size) {
   if idle + rest != room or picker.flow_count() != 0 { panic("the counts are wrong") }
 }
 
+// The flows that left a lane while it was down are the ones that a new port would move.
+fn check_restart(lane_count: Size, room: Size) {
+  key = Key.new("only for testing")
+  old_port = port_with_lane_0_down(key, lane_count)
+  lanes = List.filled_by(room, i => old_port.pick(63, long_flow(i)) else panic("only 0 is down"))
+
+  var picker = Picker.new(key, lane_count, room)
+  for i, lane in lanes {
+    if not picker.restore(63, long_flow(i), lane, time: i) { panic("flow {i} wasn't restored") }
+  }
+
+  if picker.restore(63, long_flow(room), lane: 0, time: 0) { panic("the room isn't full") }
+  if picker.flow_count() != room or picker.flow_count_on(0) != 0 { panic("the counts are wrong") }
+
+  picker.set_allowed(63, List.filled_by(lane_count, lane => lane))
+  for i, lane in lanes {
+    if expect_placed(edit picker, i, :kept) != lane { panic("flow {i} is on the wrong lane") }
+  }
+}
+
 fn main() {
   check_take_down(8, 1_000_000)
   check_take_down(100_000, 100)
@@ -86,4 +106,6 @@ fn main() {
   check_key_change(100_000, 100)
   check_full_room(8, 1_000_000)
   check_full_room(100_000, 100)
+  check_restart(8, 1_000_000)
+  check_restart(100_000, 100)
 }
