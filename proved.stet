@@ -258,6 +258,41 @@ pub fn no_flow_disturbs_another(
   }
 }
 
+// It holds for any flow that's remembered, even the one that's being restored, and whether or not
+// the call is refused.
+pub fn restoring_moves_and_loses_no_flow(
+  edit picker: Picker,
+  dscp: Dscp,
+  flow: [u8],
+  lane: Int,
+  time: Int,
+) -> Bool {
+  claim every id: FlowId {
+    if (old picker).recall(id) is some(was) {
+      picker.recall(id) is some(now) and now.lane == was.lane
+    }
+  }
+
+  picker.restore(dscp, flow, lane, time)
+}
+
+// The other flow may differ only in its class, its size or one byte.
+pub fn restoring_disturbs_no_other_flow(
+  edit picker: Picker,
+  dscp: Dscp,
+  flow: [u8],
+  other_class: Dscp,
+  other: [u8],
+  lane: Int,
+  time: Int,
+) -> Bool {
+  require dscp != other_class or flow != other
+
+  claim picker.memory_of(dscp, flow) == (old picker).memory_of(dscp, flow)
+
+  picker.restore(other_class, other, lane, time)
+}
+
 pub type Change =
   | allow(Dscp, List<Int>)
   | take_down(Int)
@@ -296,6 +331,27 @@ pub fn a_running_flow_stays_while_its_lane_is_usable(
   no_change_touches_a_remembered_flow(edit picker, change) catch _ {}
   if first.outcome == :unremembered or not picker.is_usable(dscp, first.lane) { return true }
   picker.place(dscp, flow, later) == Placement { lane: first.lane, outcome: :kept }
+}
+
+// This too uses only a caller's answers. The change may be the one that makes the lane usable.
+pub fn a_restored_flow_is_kept_exactly_if_its_lane_is_usable(
+  edit picker: Picker,
+  dscp: Dscp,
+  flow: [u8],
+  lane: Int,
+  time: Int,
+  change: Change,
+  later: Int,
+) -> Bool {
+  require picker.has_lane(lane)
+
+  claim succeeds and result
+
+  if not picker.restore(dscp, flow, lane, time) { return true }
+  no_change_touches_a_remembered_flow(edit picker, change) catch _ {}
+  is_usable = picker.is_usable(dscp, lane)
+  placement = picker.place(dscp, flow, later) else return not is_usable
+  if is_usable { placement == Placement { lane, outcome: :kept } } else { placement.lane != lane }
 }
 
 // Each of these calls returns or is refused, whatever it's given. `must not panic` doesn't say so,
