@@ -1,5 +1,5 @@
 # lanepicker
-Chooses a switch port's transmit queue, or *lane*, for each new flow. It spreads flows over the lanes that their DSCP class allows, by rendezvous hashing under a secret key, so taking a lane out moves only the flows that were on it. A port can also remember its flows, so that they stay put when a lane comes back or is drained.
+Chooses a switch port's transmit queue, or *lane*, for each new flow. It spreads flows over the lanes that their DSCP class allows, by rendezvous hashing under a secret key, so taking a lane out moves only the flows that were on it. A port can also remember its flows, so that they stay put when a lane comes back or is drained, and can be given them again after a restart.
 
 Add it to your project with `stet add path/to/this/folder net/lanepicker`, and then:
 
@@ -35,6 +35,7 @@ fn main() {
 | `set_key(key)` | Gives the port a new key, and keeps its settings, its drains and its remembered flows. It can't fail. |
 | `pick(dscp, flow)` | Returns the flow's lane, or none if the class has no usable one. It neither reads nor changes the remembered flows. |
 | `place(dscp, flow, time)` | Returns the flow's `lane` and an `outcome`, and remembers the flow. It returns none, and changes nothing, if the class has no usable lane. |
+| `restore(dscp, flow, lane, time)` | Remembers a flow on that lane with that time, and returns whether it did. |
 | `forget(dscp, flow)` | Forgets a flow, and returns whether it was remembered. |
 | `forget_before(time)`, `forget_lane(lane)` | Forget every flow whose time is earlier, or that's on the lane, and return how many. |
 | `flow_count()`, `flow_count_on(lane)` | Count the remembered flows, in all or on one lane. |
@@ -46,7 +47,7 @@ A change that names a lane the port doesn't have fails with `NoSuchLane`, which 
 
 The package exports nothing to C, so C firmware needs a small wrapper in Stet, whose `export fn`s make these calls.
 
-demo/main.stet shows flows moving as lanes go down, and bench/main.stet times `pick` and `place`. Build either as in `stet build demo/main.stet -o tmp/demo`, and run tmp/demo.
+demo/main.stet shows flows moving as lanes go down, and bench/main.stet times `pick`, `place` and `restore`. Build either as in `stet build demo/main.stet -o tmp/demo`, and run tmp/demo.
 
 ## Keeping flows on their lanes
 Make the port with room, and call `place` instead of `pick`, for every packet if you like. Two flows are the same only if their class and all their bytes are.
@@ -58,7 +59,7 @@ Make the port with room, and call `place` instead of `pick`, for every packet if
 | `:new` | wasn't remembered. | `pick`'s, where it's now remembered |
 | `:unremembered` | can't be remembered, since the room is full or it's over 40 bytes. | `pick`'s, which may differ next time |
 
-A flow is judged only when it's placed, so one that sends nothing while its lane is down is still there when the lane comes back. Its time is the latest that it was placed with, in any unit that you like. Nothing is pushed out and nothing expires, so call `forget` when a flow ends and `forget_before` now and then. Otherwise the room fills, as anyone who can send many flows can make it do, and later flows are unremembered.
+A flow is judged only when it's placed, so one that sends nothing while its lane is down is still there when the lane comes back. Its time is the latest that it was placed with, in any unit that you like, though `restore` sets it afresh. Nothing is pushed out and nothing expires, so call `forget` when a flow ends and `forget_before` now and then. Otherwise the room fills, as anyone who can send many flows can make it do, and later flows are unremembered.
 
 ### Draining a lane
 A draining lane keeps its remembered flows, and `pick` and `place` pass over it when they choose. This drains one from start to end:
@@ -97,6 +98,30 @@ fn main() {
 
 Taking a lane down and bringing it up doesn't end a drain, and nor does a new key. If all of a class's usable lanes are draining, it chooses among them as if none were, so give it another lane or the drain may never finish. Unremembered flows aren't counted, and leave a lane as soon as its drain starts. To end a drain that a long flow is holding up, take the lane down, which moves each flow when it's next placed.
 
+### Restarting
+A new port remembers nothing, so even with the same key it would move each flow that isn't on `pick`'s lane. Read the running flows back from the hardware, and restore them, a few at a time if you like:
+
+```stet
+import net/lanepicker { Dscp, Key, Picker }
+
+data Running { dscp: Dscp, flow: List<u8>, lane: Int }
+
+fn restart(stored_key: [u8], read_back: [Running], now: Int) -> Picker {
+  var picker = Picker.new(Key.new(stored_key), lane_count: 8, room: 65_536)
+  for running in read_back {
+    was_restored = picker.restore(running.dscp, running.flow, running.lane, time: now)
+    if not was_restored { Console.print("a flow on lane {running.lane} may move") }
+  }
+
+  picker.set_allowed(46, [5, 6, 7])
+  picker
+}
+```
+
+The lane may be draining, down or not yet allowed. A restored flow is like any other remembered one, and is judged when it's next placed, so finish loading the settings before you place any.
+
+`restore` returns false, and changes nothing, if the room is full, the flow is over 40 bytes, or it's already remembered on another lane. That last happens when a flow is placed before its turn to be restored, and it then stays where `place` put it. To move it anyway, `forget` it first. One that's already remembered on the same lane gets the time that you give, even an earlier one, so don't give a stale time that would make it look idle.
+
 ### Time and memory
 Room for a flow takes 105 bytes, whatever the flow's size, and all of it is allocated when the port is made. So room for 65,536 takes 6.6 MiB.
 
@@ -107,6 +132,8 @@ These times are for IPv4 flows in a random order, on a full port with 8 lanes, o
 | 1,024 | 90 ns | 180 ns | 280 ns |
 | 65,536 | 370 ns | 360 ns | 650 ns |
 | 1,048,576 | 590 ns | 560 ns | 870 ns |
+
+Restoring a flow takes 100 to 200 ns less than placing it as new, since no lane has to be chosen.
 
 Three calls go through the whole room. With room for a million, `forget_before` and `forget_lane` take 10 to 30 ms. `set_key` takes about 200 ms if that room is full, since it indexes the flows under the new key, so that knowing the old one doesn't help anyone to slow the port down.
 
@@ -131,17 +158,18 @@ For every key, flow and port:
 - Changing a class's lanes or whether a lane is up or draining does what was asked, and alters no other setting and no remembered flow. It's refused only for a lane that the port doesn't have, and the refusal names that lane.
 - Changing a port's key is never refused, and alters no setting and no remembered flow, so no flow goes to a lane that was down or forbidden. Every answer of `pick` is then the one that a new port with that key and those settings would give, so giving a port the key that it already has moves nothing.
 - `place` gives the outcome and the lane that "Keeping flows on their lanes" describes, and remembers that lane and the later time. So a remembered flow changes lane only when its own is down or forbidden, and room for N holds any N flows of up to 40 bytes. If the answer is none or unremembered, nothing changes.
-- Placing or forgetting one flow alters no setting, and no flow that differs from it in class or bytes.
+- `restore` is refused exactly for a lane that the port doesn't have, and otherwise returns false in just the three cases that "Restarting" gives. Either way nothing changes. A flow that it restores is remembered on that lane with that time, and is kept there when it's next placed if that lane is then usable, and not otherwise. Restoring never moves or forgets a remembered flow.
+- Placing, restoring or forgetting one flow alters no setting, and no flow that differs from it in class or bytes.
 - Each way of forgetting forgets exactly the flows that it names, and its answer is right. `forget_lane` is refused only for a lane that the port doesn't have.
 - The counts are exact, and no flow is remembered twice.
-- `pick`, placing, forgetting and counting never allocate or free memory, never panic, and always end.
+- `pick`, placing, restoring, forgetting and counting never allocate or free memory, never panic, and always end.
 - Making a key or a port, and changing a port's key or settings, never panic and always end, as long as there's enough memory.
 
 The proofs take Stet's `siphash` to match its definition, and say nothing of timing. The compiler checks the rule about memory for native builds, and not for JavaScript. To have it checked in your own program, put `claim never allocates` and `claim never frees` on the function that makes those calls, as test/importer.sh does. A number that you pass as a `Dscp`, a lane count or a room is checked at run time, unless the compiler can prove that it's in range.
 
 ## What's only tested
 - Flows spread evenly, including IPv4 and IPv6 5-tuples that differ in any one byte, flows that leave a downed lane, and those that were crafted for another key or collected before a change of key. These tests use a few fixed keys. That nobody can predict a lane without the key rests on SipHash, and isn't proved.
-- Placing or forgetting one flow takes few steps on average, whatever the room. Each walks one chain of a hash table. The tests measure the chains of full tables, including after long use, with the same bytes in every class, and with flows that were crafted for an earlier key. That nobody without the key can craft a long chain rests on SipHash. The times and the memory above were measured by hand.
+- Placing, restoring or forgetting one flow takes few steps on average, whatever the room. Each walks one chain of a hash table. The tests measure the chains of full tables, including after long use, with the same bytes in every class, and with flows that were crafted for an earlier key. That nobody without the key can craft a long chain rests on SipHash. The times and the memory above were measured by hand.
 - Stet's definition of SipHash, which the proofs start from, is the standard one, so answers stay the same from one release to the next. Hashes and lanes are compared with fixed values from a separate implementation.
 - Changing one port's key leaves other ports with the old key alone.
 - An importer can't read a key back, old or new. The compiler keeps a `Key`'s bytes inside keys.stet, but can't tell whether a function there gives them away. So test/importer.sh, which `stet test --scripts` runs, fails on any change to the package's interface or that file's. It also tries to read, print, compare and serialize a key from another project, and checks that no call can log or send anything. The bytes that you made the key from are still yours to protect.

@@ -48,7 +48,7 @@ pub type Picker {
   }
 
 // Every lane starts up, and a class may use none of them until `set_allowed` says so. `room` is how
-// many flows `place` can remember, and all the memory for them is allocated here.
+// many flows the port can remember, and all the memory for them is allocated here.
 pub fn Picker.new(key: Key, lane_count: Size, room: Size = 0) -> Picker {
   claim identical(result.key, key)
   claim every lane: Int { result.has_lane(lane) == (0 <= lane < lane_count) }
