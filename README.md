@@ -147,25 +147,39 @@ The key stops an attacker from working out where a flow will go. It can't stop o
 To scatter such flows, call `set_key` with a key made from new random bytes, and store those in place of the old ones. Most flows then get a different lane when asked again, about seven in eight on eight lanes. Remembered flows stay where they are, so then call `forget_lane` on the lane that they were aimed at.
 
 ## What's proved
-For every key, flow and port:
-- A key is refused for its size exactly when it doesn't have 16 bytes, and as blank exactly when it has 16 that are all the same. No `Key` holds such bytes, so no port does.
-- The lane that `pick` or `place` gives is one that the class allows and that is up, and the answer is none only if there's no such lane, whatever is draining.
+These hold for every key, flow and port.
+
+Choosing a lane:
+- The lane that `pick` or `place` gives is one that the class allows and that is up. The answer is none only if there's no such lane, whatever is draining.
 - `pick`'s lane is the one that "How a lane is chosen" describes, so all 16 bytes of the key, and every byte of a flow of any size, go into the hash.
-- `pick` gives the same answer for the same key, flow, usable lanes and drains among them, whatever the class's number, the port's history or the flows that it remembers.
+- `pick`'s answer depends only on the key, the flow, the usable lanes and which of those are draining. The class's number, the port's history and its remembered flows make no difference.
 - Taking a lane down, or starting to drain it, changes `pick`'s answer only for the flows that were on it.
-- For `pick`, bringing a lane up moves flows only onto that lane, and taking down a lane that was up and bringing it back restores every answer.
+- For `pick`, bringing a lane up moves flows only onto that lane. Taking a lane from up to down and back leaves every answer as it was.
 - For `pick`, changing a class's lanes moves a flow only off a lane that was removed or onto one that was added, and moves no flow of another class.
-- Changing a class's lanes or whether a lane is up or draining does what was asked, and alters no other setting and no remembered flow. It's refused only for a lane that the port doesn't have, and the refusal names that lane.
-- Changing a port's key is never refused, and alters no setting and no remembered flow, so no flow goes to a lane that was down or forbidden. Every answer of `pick` is then the one that a new port with that key and those settings would give, so giving a port the key that it already has moves nothing.
-- `place` gives the outcome and the lane that "Keeping flows on their lanes" describes, and remembers that lane and the later time. So a remembered flow changes lane only when its own is down or forbidden, and room for N holds any N flows of up to 40 bytes. If the answer is none or unremembered, nothing changes.
-- `restore` is refused exactly for a lane that the port doesn't have, and otherwise returns false in just the three cases that "Restarting" gives. Either way nothing changes. A flow that it restores is remembered on that lane with that time, and is kept there when it's next placed if that lane is then usable, and not otherwise. Restoring never moves or forgets a remembered flow.
-- Placing, restoring or forgetting one flow alters no setting, and no flow that differs from it in class or bytes.
-- Each way of forgetting forgets exactly the flows that it names, and its answer is right. `forget_lane` is refused only for a lane that the port doesn't have.
+
+Keys and settings:
+- A key is refused for its size exactly when it doesn't have 16 bytes, and as blank exactly when it has 16 that are all the same. No port ever has such a key.
+- Changing a class's lanes, or whether a lane is up or draining, does what was asked, and alters no other setting and no remembered flow.
+- Changing a port's key is never refused, and alters no setting and no remembered flow. `pick` then answers as a new port with that key and those settings would, so giving a port the key that it already has moves nothing.
+- Changing a setting, `restore` and `forget_lane` fail exactly when they're given a lane that the port doesn't have. The failure names that lane, and nothing changes.
+
+Remembered flows:
+- `place` gives the outcome and the lane that "Keeping flows on their lanes" describes. So it moves a remembered flow only when that flow's lane is down or forbidden, and room for N holds any N flows of up to 40 bytes.
+- `place` remembers the lane that it gave, and the later of the flow's old and new times. If its answer is none or unremembered, nothing changes.
+- `restore` returns false in just the three cases that "Restarting" gives, and then changes nothing. When it returns true, the flow is remembered on that lane with that time.
+- When a restored flow is next placed, it's kept on its lane exactly if that lane is usable. Restoring never moves or forgets a remembered flow.
+- Placing, restoring or forgetting one flow alters no setting and no other flow.
+- Each way of forgetting forgets exactly the flows that it names, and its answer is right.
 - The counts are exact, and no flow is remembered twice.
+
+Memory and panics:
 - `pick`, placing, restoring, forgetting and counting never allocate or free memory, never panic, and always end.
 - Making a key or a port, and changing a port's key or settings, never panic and always end, as long as there's enough memory.
 
-The proofs take Stet's `siphash` to match its definition, and say nothing of timing. The compiler checks the rule about memory for native builds, and not for JavaScript. To have it checked in your own program, put `claim never allocates` and `claim never frees` on the function that makes those calls, as test/importer.sh does. A number that you pass as a `Dscp`, a lane count or a room is checked at run time, unless the compiler can prove that it's in range.
+The proofs stop at three places:
+- They assume that your numbers are in range. A `Dscp` outside 0 to 63, or a negative lane count or room, panics as you pass it.
+- The rule about allocating and freeing is checked for this package's own native build. To have it checked in your program, put `claim never allocates` and `claim never frees` on the function that makes those calls, as test/importer.sh does. It's never checked for JavaScript.
+- They take Stet's `siphash` to match its definition, and say nothing of how long a call takes.
 
 ## What's only tested
 - Flows spread evenly, including IPv4 and IPv6 5-tuples that differ in any one byte, flows that leave a downed lane, and those that were crafted for another key or collected before a change of key. These tests use a few fixed keys. That nobody can predict a lane without the key rests on SipHash, and isn't proved.
