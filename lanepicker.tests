@@ -807,3 +807,46 @@ test "a full port doesn't restore even a flow that it remembers on that lane" {
   expect picker.forget_before(20) == 0
   expect picker.place_each([call(40_000)]) == "kept 7"
 }
+
+test "a live flow that's restored with a stale time isn't forgotten as idle" {
+  var picker = port_with_room(16)
+  picker.take_down(6)
+  expect describe(picker.place(voice, call(40_000), 100)) == "new 0"
+  picker.bring_up(6)
+  expect picker.restore(voice, call(40_000), lane: 0, time: 5)
+  expect picker.forget_before(100) == 0
+  expect describe(picker.place(voice, call(40_000), 0)) == "kept 0"
+  expect picker.forget_before(101) == 1
+}
+
+test "a full port restores a flow that it remembers on that lane, and no other" {
+  var picker = port_with_room(1)
+  expect picker.restore(voice, call(40_000), lane: 7, time: 10)
+  expect picker.restore(voice, call(40_000), lane: 7, time: 100)
+  expect picker.flow_count() == 1 and picker.flow_count_on(7) == 1
+  expect not picker.restore(voice, call(40_001), lane: 7, time: 100)
+  expect picker.refusal_to_restore(call(40_000), lane: 8) == "the port has no lane 8"
+  expect picker.forget_before(100) == 0
+  expect picker.place_each([call(40_000)]) == "kept 7"
+}
+
+test "a flow is restored again on a lane that's down and draining, and moves when it's placed" {
+  var picker = port_with_room(1)
+  expect picker.restore(voice, call(40_000), lane: 2, time: 10)
+  picker.take_down(2)
+  picker.start_draining(2)
+  expect picker.restore(voice, call(40_000), lane: 2, time: 20)
+  expect picker.forget_before(20) == 0
+  expect picker.place_each([call(40_000)]) == "moved 6"
+}
+
+test "a flow that isn't restored on another lane doesn't get the later time either" {
+  var picker = port_with_room(16)
+  expect describe(picker.place(voice, call(40_000), 10)) == "new 6"
+  expect not picker.restore(voice, call(40_000), lane: 0, time: 100)
+  picker.take_down(6)
+  expect not picker.restore(voice, call(40_000), lane: 0, time: 100)
+  expect picker.flow_count_on(6) == 1
+  expect picker.forget_before(50) == 1
+  expect picker.restore(voice, call(40_000), lane: 0, time: 100)
+}
