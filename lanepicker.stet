@@ -47,6 +47,13 @@ pub type Picker {
     every lane in lanes { 0 <= lane < @up.size }
   }
 
+  // A remembered flow's time never goes back, or a live flow could be forgotten as idle.
+  claim every method {
+    every id: FlowId {
+      if (old self).recall(id) is some(was) and @recall(id) is some(now) { was.time <= now.time }
+    }
+  }
+
 // Every lane starts up, and a class may use none of them until `set_allowed` says so. `room` is how
 // many flows the port can remember, and all the memory for them is allocated here.
 pub fn Picker.new(key: Key, lane_count: Size, room: Size = 0) -> Picker {

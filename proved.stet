@@ -354,6 +354,27 @@ pub fn a_restored_flow_is_kept_exactly_if_its_lane_is_usable(
   if is_usable { placement == Placement { lane, outcome: :kept } } else { placement.lane != lane }
 }
 
+// A flow that's placed, and then restored on the lane that it was given, is live as of both times.
+// It holds in either order of the times, and however full the room is.
+pub fn a_flow_is_not_idle_until_both_of_its_times_are(
+  edit picker: Picker,
+  dscp: Dscp,
+  flow: [u8],
+  placed_at: Int,
+  restored_at: Int,
+  cutoff: Int,
+) -> Bool {
+  require cutoff <= placed_at or cutoff <= restored_at
+
+  claim succeeds and result
+
+  first = picker.place(dscp, flow, placed_at) else return true
+  if first.outcome == :unremembered { return true }
+  _ = picker.restore(dscp, flow, first.lane, restored_at)
+  picker.forget_before(cutoff)
+  picker.place(dscp, flow, cutoff) == Placement { lane: first.lane, outcome: :kept }
+}
+
 // Each of these calls returns or is refused, whatever it's given. `must not panic` doesn't say so,
 // since it lets a call panic on a `require` of its own. They're separate laws so that each call
 // starts from any port, and not from one that another call has prepared.
