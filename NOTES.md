@@ -1,12 +1,6 @@
 # Notes
 ## Open questions
-The ticket for `restore` doesn't mention a flow that's already remembered, as one is if it's placed
-before its turn to be restored.
-- Should restoring it on another lane move it? That would break rule 10, so it isn't restored and
-  nothing changes, even if its own lane is down or forbidden. To move it, forget it first.
-- Should restoring it on its own lane keep the later time, as `place` does, and work in a full room?
-  The ticket is followed to the letter: it gets the time that's given, even an earlier one, and a
-  full room restores nothing.
+None.
 
 ## What must always hold
 1. A flow is only ever sent to a lane that its class allows and that is up, even if it was restored
@@ -33,6 +27,7 @@ before its turn to be restored.
 13. Placing, restoring or forgetting one flow takes no more steps on average as the room grows, even
     when it's full, after long use, or with flows that were crafted without the port's present key.
 14. Restoring a flow changes no setting and no other flow. If it isn't restored, nothing changes.
+15. A remembered flow's time never goes back.
 
 ## Other rules
 - A flow is any bytes that the caller chooses. The package doesn't parse packets.

@@ -59,7 +59,7 @@ Make the port with room, and call `place` instead of `pick`, for every packet if
 | `:new` | wasn't remembered. | `pick`'s, where it's now remembered |
 | `:unremembered` | can't be remembered, since the room is full or it's over 40 bytes. | `pick`'s, which may differ next time |
 
-A flow is judged only when it's placed, so one that sends nothing while its lane is down is still there when the lane comes back. Its time is the latest that it was placed with, in any unit that you like, though `restore` sets it afresh. Nothing is pushed out and nothing expires, so call `forget` when a flow ends and `forget_before` now and then. Otherwise the room fills, as anyone who can send many flows can make it do, and later flows are unremembered.
+A flow is judged only when it's placed, so one that sends nothing while its lane is down is still there when the lane comes back. Its time is the latest that it was placed or restored with, in any unit that you like. Nothing is pushed out and nothing expires, so call `forget` when a flow ends and `forget_before` now and then. Otherwise the room fills, as anyone who can send many flows can make it do, and later flows are unremembered.
 
 ### Draining a lane
 A draining lane keeps its remembered flows, and `pick` and `place` pass over it when they choose. This drains one from start to end:
@@ -120,7 +120,7 @@ fn restart(stored_key: [u8], read_back: [Running], now: Int) -> Picker {
 
 The lane may be draining, down or not yet allowed. A restored flow is like any other remembered one, and is judged when it's next placed, so finish loading the settings before you place any.
 
-`restore` returns false, and changes nothing, if the room is full, the flow is over 40 bytes, or it's already remembered on another lane. That last happens when a flow is placed before its turn to be restored, and it then stays where `place` put it. To move it anyway, `forget` it first. One that's already remembered on the same lane gets the time that you give, even an earlier one, so don't give a stale time that would make it look idle.
+`restore` returns false, and changes nothing, if the flow is new and the room is full, if it's over 40 bytes, or if it's already remembered on another lane. That last happens when a flow is placed before its turn to be restored, and it then stays where `place` put it. To move it anyway, `forget` it first. One that's already remembered on the same lane is restored even in a full room, and keeps the later of its two times.
 
 ### Time and memory
 Room for a flow takes 105 bytes, whatever the flow's size, and all of it is allocated when the port is made. So room for 65,536 takes 6.6 MiB.
@@ -166,7 +166,8 @@ Keys and settings:
 Remembered flows:
 - `place` gives the outcome and the lane that "Keeping flows on their lanes" describes. So it moves a remembered flow only when that flow's lane is down or forbidden, and room for N holds any N flows of up to 40 bytes.
 - `place` remembers the lane that it gave, and the later of the flow's old and new times. If its answer is none or unremembered, nothing changes.
-- `restore` returns false in just the three cases that "Restarting" gives, and then changes nothing. When it returns true, the flow is remembered on that lane with that time.
+- `restore` returns false in just the three cases that "Restarting" gives, and then changes nothing. When it returns true, the flow is remembered on that lane, with the later of that time and any that it had.
+- No call sets a remembered flow's time back. A flow that's placed, and then restored on the same lane, isn't forgotten as idle until both times are.
 - When a restored flow is next placed, it's kept on its lane exactly if that lane is usable. Restoring never moves or forgets a remembered flow.
 - Placing, restoring or forgetting one flow alters no setting and no other flow.
 - Each way of forgetting forgets exactly the flows that it names, and its answer is right.

@@ -165,7 +165,7 @@ internal fn Table.add(edit self, entry: Entry) -> Bool {
   true
 }
 
-// Records that the flow in a slot was placed again, on its own lane or another.
+// Records that the flow in a slot was placed or restored again, on its own lane or another.
 internal fn Table.renew(edit self, slot: Size, lane: Size, time: Int) {
   require @is_filled(slot) and lane < @lane_count()
   spec was = (old self).entry(slot)

@@ -293,8 +293,8 @@ pub fn Picker.place(edit self, dscp: Dscp, flow: [u8], time: Int) -> Placement? 
 }
 
 // Remembers a flow on the lane that it had before a restart, whether or not that lane is usable.
-// Returns false, and changes nothing, if the room is full, the flow is over 40 bytes, or it's
-// already remembered on another lane.
+// One that's already remembered there keeps the later of its two times. Returns false, and changes
+// nothing, if it's over 40 bytes, is remembered on another lane, or is new and the room is full.
 pub fn Picker.restore(edit self, dscp: Dscp, flow: [u8], lane: Int, time: Int) -> Bool
     fails NoSuchLane {
   spec before = old self
@@ -304,16 +304,16 @@ pub fn Picker.restore(edit self, dscp: Dscp, flow: [u8], lane: Int, time: Int) -
   claim fails == not before.has_lane(lane)
   claim if fails NoSuchLane { lane: named } { named == lane }
   claim if succeeds {
-    result
-      == (before.flow_count() < before.room()
-        and flow.size <= 40
-        and not (known is some(was) and was.lane != lane))
+    match known {
+      some(was) => result == (was.lane == lane)
+      none => result == (flow.size <= 40 and before.flow_count() < before.room())
+    }
   }
 
   claim if succeeds and result {
     @memory_of(dscp, flow) is some(now)
       and now.lane == lane
-      and now.time == time
+      and now.time == if known is some(was) { max(was.time, time) } else { time }
       and @flow_count() == before.flow_count() + Int(known is none)
   } else {
     identical(self, before)
@@ -327,12 +327,12 @@ pub fn Picker.restore(edit self, dscp: Dscp, flow: [u8], lane: Int, time: Int) -
   claim terminates
 
   if not @has_lane(lane) { fail NoSuchLane { lane } }
-  if @flows.count() == @flows.room() { return false }
   id = FlowId.of(u8(dscp), flow) else return false
   if @flows.slot_of(id) is some(slot) {
     // The flow may have been placed since the restart, and moving it again would reorder packets.
     if @flows.entry(slot).lane != lane { return false }
-    @flows.remove(slot)
+    @flows.renew(slot, lane, time)
+    return true
   }
 
   @flows.add(Entry { id, lane, time })

@@ -175,8 +175,13 @@ fn Model.place(edit self, dscp: Int, flow: List<u8>, time: Int) -> Placement? {
 }
 
 fn Model.restore(edit self, dscp: Int, flow: List<u8>, lane: Int, time: Int) -> Bool {
+  if edit @flows.get((dscp, flow)) is some(remembered) {
+    if remembered.lane != lane { return false }
+    remembered.time = max(remembered.time, time)
+    return true
+  }
+
   if @flows.size == @room or flow.size > 40 { return false }
-  if @flows.get((dscp, flow)) is some(remembered) and remembered.lane != lane { return false }
   @flows[(dscp, flow)] = Remembered { lane, time }
   true
 }
@@ -723,7 +728,7 @@ test "flows are restored before the settings are loaded, and judged when they're
   expect picker.place_each([call(40_000), call(40_001), call(40_003)]) == "kept 5, moved 4, moved 3"
 }
 
-test "a full port restores no flow until one is forgotten" {
+test "a full port restores no new flow until one is forgotten" {
   var picker = port_with_room(2)
   expect calls(40_000, 3).map(flow => picker.restore(voice, flow, 7, 0)) == [true, true, false]
   expect picker.place_each([call(40_002)]) == "unremembered 6"
@@ -790,20 +795,20 @@ test "a flow that's placed before its turn isn't restored on another lane until 
   expect picker.place_each([call(40_000)]) == "kept 0"
 }
 
-test "a flow that's restored on its own lane is counted once, and gets the time that's given" {
+test "a flow that's restored on its own lane is counted once, and keeps the later time" {
   var picker = port_with_room(16)
   expect describe(picker.place(voice, call(40_000), 20)) == "new 6"
-  time = each(Int.min_value(), 10, 20, 30)
+  (time, later) = each((Int.min_value(), 20), (10, 20), (20, 20), (30, 30))
   expect picker.restore(voice, call(40_000), lane: 6, time)
   expect picker.flow_count() == 1 and picker.flow_count_on(6) == 1
-  expect picker.forget_before(time) == 0
-  expect picker.forget_before(time + 1) == 1
+  expect picker.forget_before(later) == 0
+  expect picker.forget_before(later + 1) == 1
 }
 
-test "a full port doesn't restore even a flow that it remembers on that lane" {
+test "a full port keeps the later time of a flow that's restored again" {
   var picker = port_with_room(1)
   expect picker.restore(voice, call(40_000), lane: 7, time: 20)
-  expect not picker.restore(voice, call(40_000), lane: 7, time: 10)
+  expect picker.restore(voice, call(40_000), lane: 7, time: 10)
   expect picker.forget_before(20) == 0
   expect picker.place_each([call(40_000)]) == "kept 7"
 }
