@@ -1,3 +1,5 @@
+import random
+
 fn first_key() -> Key { Key.new("only for testing") }
 
 fn second_key() -> Key { Key.new("also for testing") }
@@ -33,19 +35,19 @@ test "a full table refuses another flow, and still finds its own under a new key
   }
 }
 
-// Returns the mean length of the chains that these flows hash to. No search, insertion or removal
-// walks further than that chain.
-fn Table.mean_chain(self, ids: [FlowId]) -> F64 {
+// Returns how many slots a search for this flow tries if it finds nothing. No search, insertion or
+// removal walks further than that.
+fn Table.steps(self, id: FlowId) -> Int {
   var steps = 0
-  for id in ids {
-    _ = @chains.find(id.bucket(@key, @chains.bucket_count()), _ => {
-      steps += 1
-      false
-    })
-  }
+  _ = @chains.find(id.bucket(@key, @chains.bucket_count()), _ => {
+    steps += 1
+    false
+  })
 
-  F64(steps) / F64(ids.size)
+  steps
 }
+
+fn Table.mean_chain(self, ids: [FlowId]) -> F64 { F64(ids.sum(id => @steps(id))) / F64(ids.size) }
 
 // A perfect hash would give 2 for a full table's own flows, and 1 for others. The keys are fixed,
 // so this can't fail by chance from one run to the next.
@@ -87,4 +89,67 @@ test "chains stay short after every flow has been replaced many times" {
   }
 
   table.expect_short_chains(ids)
+}
+
+// A step takes well under a fifth of what the rest of a call does, so with no more than this many,
+// a call takes less than four times as long as an ordinary one.
+const most_steps = 16
+
+// Plays a sender that has no key, but sees exactly how many steps each flow takes. In each round it
+// tries `tries` new flows for each slot, and swaps the slowest for its oldest or its fastest.
+fn expect_no_slow_flow(
+  key: Key,
+  room: Size,
+  class_count: Size,
+  tries: Size,
+  swaps_per_round: Size,
+  drops_fastest: Bool,
+) {
+  var table = Table.new(key, lane_count: 1, room), held = List.filled_by(room, i => numbered(i))
+  for id in held { expect table.add(Entry { id, lane: 0, time: 0 }) }
+
+  var untried = room * class_count
+  for _ in 0..(2 * room).ceil_div(swaps_per_round) {
+    var tried = List.filled_by(tries * room, i => {
+      id = id_of(u8((untried + i) % class_count), u64((untried + i) / class_count).be_bytes())
+      (table.steps(id), id)
+    })
+
+    untried += tried.size
+    tried.sort_by_int(((steps, _)) => -steps)
+    expect tried[0].0 <= most_steps
+
+    if drops_fastest { held.sort_by_int(id => table.steps(id)) }
+    for (_, id) in tried.first_items(swaps_per_round) {
+      table.remove(table.slot_of(held.remove(0)) else panic("the flow is remembered"))
+      expect table.add(Entry { id, lane: 0, time: 0 })
+      held.push(id)
+    }
+  }
+
+  for id in held {
+    expect table.slot_of(id) is not none and table.steps(id) <= most_steps
+  }
+}
+
+type SmallRoom = Int where 1 <= it <= 40
+type ClassCount = Int where 1 <= it <= 64
+type Few = Int where 1 <= it <= 4
+
+test "a sender with exact timings makes no flow slow, however it chooses" (
+  seed: u64,
+  room: SmallRoom,
+  class_count: ClassCount,
+  tries: Few,
+  swaps_per_round: Few,
+  drops_fastest: Bool,
+) {
+  var rng = random.new(seed)
+  key = Key.new(rng.bytes(16))
+  expect_no_slow_flow(key, room, class_count, tries, swaps_per_round, drops_fastest)
+}
+
+test "a sender with exact timings does no better in a larger room" {
+  room = each(64, 250, 1024)
+  expect_no_slow_flow(first_key(), room, class_count: 1, tries: 8, room / 8, drops_fastest: true)
 }
