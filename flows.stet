@@ -1,7 +1,9 @@
 // The flows that a port remembers, in a hash table whose memory is all allocated when it's made.
 
-import ./chains { Chains }
+import cost
+import splitmix
 import ./keys { Key }
+import ./trees { Trees }
 
 const max_flow_size = 40
 
@@ -19,13 +21,10 @@ internal fn FlowId.of(dscp: u8, flow: [u8]) -> FlowId? {
   FlowId { dscp, size: u8(flow.size), padded }
 }
 
-// The hash is keyed, or an attacker could craft flows that share a chain and slow every search.
-fn FlowId.bucket(self, key: Key, bucket_count: Size) -> Size {
-  require bucket_count > 0
-
-  claim result < bucket_count
-
-  Int((key.digest(@padded[..@size]) ^ u64(@dscp)) % u64(bucket_count))
+// The hashes are keyed, or an attacker could work out which flows slow each other's searches.
+fn FlowId.hashes(self, key: Key) -> [u64; 2] {
+  hash = key.index_hash(@dscp, @padded[..@size])
+  [hash, splitmix.mix(hash)]
 }
 
 internal data Entry { id: FlowId, lane: Size, time: Int }
@@ -34,7 +33,7 @@ internal data Entry { id: FlowId, lane: Size, time: Int }
 internal type Table {
   key: Key,
   slots: List<Entry?>,
-  chains: Chains,
+  trees: Trees,
   vacant: List<Size>,
   size: Size,
   counts: List<Size>,
@@ -53,12 +52,12 @@ internal type Table {
     if held is some(entry) { entry.lane < @counts.size }
   }
 
-  // Each flow is in the chain that a search for it walks.
-  claim @chains.bucket_count() > 0 and @chains.slot_count() == @slots.size
+  // Each flow is where a search for it looks.
+  claim @trees.slot_count() == @slots.size
   claim every slot, held in @slots {
     match held {
-      some(entry) => @chains.bucket_of(slot) == entry.id.bucket(@key, @chains.bucket_count())
-      none => @chains.bucket_of(slot) is none
+      some(entry) => @trees.is_under(slot, entry.id.hashes(@key))
+      none => not @trees.is_linked(slot)
     }
   }
 
@@ -74,7 +73,7 @@ internal type Table {
 spec fn is_on(held: Entry?, lane: Int) -> Bool { held is some(entry) and entry.lane == lane }
 
 // Returns what's remembered of a flow. It looks in every slot, and knows nothing of hashes or
-// chains.
+// trees.
 internal spec fn Table.recall(self, id: FlowId) -> Entry? {
   try @slots.first_where(held => held is some(entry) and entry.id == id)
 }
@@ -88,6 +87,8 @@ internal spec fn Table.recount_on(self, lane: Int) -> Int {
 
 internal spec fn Table.has_key(self, key: Key) -> Bool { identical(@key, key) }
 
+internal spec fn Table.has_distinct_hashes(self) -> Bool { @trees.has_distinct_hashes() }
+
 internal spec fn Table.has_shape_of(self, other: Table) -> Bool {
   @has_key(other.key) and @room() == other.room() and @lane_count() == other.lane_count()
 }
@@ -96,7 +97,7 @@ internal spec fn Table.has_flows_of(self, other: Table) -> Bool {
   @slots == other.slots and @size == other.size and @counts == other.counts
 }
 
-// There's a bucket for each slot, so a full table's chains hold one flow on average.
+// There's a bucket for each slot, so a full table's trees hold one flow on average.
 internal fn Table.new(key: Key, lane_count: Size, room: Size) -> Table {
   claim result.has_key(key) and result.lane_count() == lane_count and result.room() == room
   claim result.count() == 0 and every id: FlowId { result.recall(id) is none }
@@ -104,7 +105,7 @@ internal fn Table.new(key: Key, lane_count: Size, room: Size) -> Table {
   Table {
     key,
     slots: List<Entry?>.filled(room, none),
-    chains: Chains.new(bucket_count: max(room, 1), slot_count: room),
+    trees: Trees.new(bucket_count: max(room, 1), slot_count: room),
     vacant: List.filled_by(room, slot => Size(slot)),
     size: 0,
     counts: List.filled(lane_count, Size(0)),
@@ -139,8 +140,13 @@ internal fn Table.slot_of(self, id: FlowId) -> Size? {
     none => @recall(id) is none
   }
 
-  bucket = id.bucket(@key, @chains.bucket_count())
-  @chains.find(bucket, slot => @is_filled(slot) and @entry(slot).id == id)
+  claim if @trees.has_distinct_hashes() { cost.steps() <= 2000 }
+
+  // The hash is in memory that the search reads anyway, so comparing it first spares a cache miss.
+  hashes = id.hashes(@key)
+  @trees.find(hashes, slot => {
+    @trees.has_hash_among(slot, hashes) and @is_filled(slot) and @entry(slot).id == id
+  })
 }
 
 // Remembers a flow, unless the table is full. Returns whether it did.
@@ -158,7 +164,7 @@ internal fn Table.add(edit self, entry: Entry) -> Bool {
 
   if @size == @room() { return false }
   slot = @vacant[@size]
-  @chains.link(slot, entry.id.bucket(@key, @chains.bucket_count()))
+  @trees.link(slot, entry.id.hashes(@key))
   @slots[slot] = entry
   @size += 1
   @counts[entry.lane] += 1
@@ -197,7 +203,7 @@ internal fn Table.remove(edit self, slot: Size) {
   claim @size == old @size - 1 and @has_shape_of(old self)
 
   entry = @slots[slot].take() else never
-  @chains.unlink(slot)
+  @trees.unlink(slot)
   @size -= 1
   @counts[entry.lane] -= 1
   @vacant[@size] = slot
@@ -229,10 +235,19 @@ internal fn Table.remove_where(edit self, passes: pure fn(Entry) -> Bool) -> Siz
 internal fn Table.set_key(edit self, key: Key) {
   claim @has_key(key) and @has_flows_of(old self)
 
+  @trees.clear()
   for slot, held in @slots {
+    invariant @trees.slot_count() == @slots.size
+    invariant every at, each in @slots {
+      if at < slot and each is some(entry) {
+        @trees.is_under(at, entry.id.hashes(key))
+      } else {
+        not @trees.is_linked(at)
+      }
+    }
+
     entry = held else continue
-    @chains.unlink(slot)
-    @chains.link(slot, entry.id.bucket(key, @chains.bucket_count()))
+    @trees.link(slot, entry.id.hashes(key))
   }
 
   @key = key

@@ -35,11 +35,11 @@ test "a full table refuses another flow, and still finds its own under a new key
   }
 }
 
-// Returns how many slots a search for this flow tries if it finds nothing. No search, insertion or
-// removal walks further than that.
+// Returns how many slots a search for this flow tries if it finds nothing. No search or insertion
+// walks further than that, and a removal stays in one of the same two trees.
 fn Table.steps(self, id: FlowId) -> Int {
   var steps = 0
-  _ = @chains.find(id.bucket(@key, @chains.bucket_count()), _ => {
+  _ = @trees.find(id.hashes(@key), _ => {
     steps += 1
     false
   })
@@ -47,38 +47,38 @@ fn Table.steps(self, id: FlowId) -> Int {
   steps
 }
 
-fn Table.mean_chain(self, ids: [FlowId]) -> F64 { F64(ids.sum(id => @steps(id))) / F64(ids.size) }
+fn Table.mean_steps(self, ids: [FlowId]) -> F64 { F64(ids.sum(id => @steps(id))) / F64(ids.size) }
 
-// A perfect hash would give 2 for a full table's own flows, and 1 for others. The keys are fixed,
-// so this can't fail by chance from one run to the next.
-fn Table.expect_short_chains(self, own: [FlowId]) {
+// A perfect hash would give 2.3 for a full table's own flows, and 1.7 for others. The keys are
+// fixed, so this can't fail by chance from one run to the next.
+fn Table.expect_short_walks(self, own: [FlowId]) {
   expect @count() == @room()
-  expect @mean_chain(own) < 2.25
-  expect @mean_chain(List.filled_by(2000, i => id_of(0, "stranger {i}"))) < 1.25
+  expect @mean_steps(own) < 2.55
+  expect @mean_steps(List.filled_by(2000, i => id_of(0, "stranger {i}"))) < 1.95
 }
 
-test "a full table's chains stay short as its room grows" {
+test "a full table's walks stay short as its room grows" {
   ids = List.filled_by(each(256, 1000, 16_384), i => numbered(i))
-  full_table(ids).expect_short_chains(ids)
+  full_table(ids).expect_short_walks(ids)
 }
 
-test "the same bytes in every class don't share a chain" {
+test "the same bytes in every class don't lengthen each other's walks" {
   ids = List.filled_by(4096, i => id_of(u8(i % 64), u64(i / 64).be_bytes()))
-  full_table(ids).expect_short_chains(ids)
+  full_table(ids).expect_short_walks(ids)
 }
 
-test "a new key scatters the flows that were crafted to share a chain under the old one" {
+test "a new key scatters the flows that were crafted to share a few trees under the old one" {
   key = first_key()
   candidates = List.filled_by(100_000, i => numbered(i))
-  crafted = copy candidates.filter(id => id.bucket(key, 256) == 0)[..256]
+  crafted = copy candidates.filter(id => id.hashes(key).all(hash => hash >> 60 == 0))[..256]
   var table = full_table(crafted)
-  expect table.mean_chain(crafted) == 256.0
+  expect table.mean_steps(crafted) > 6.0
 
   table.set_key(second_key())
-  table.expect_short_chains(crafted)
+  table.expect_short_walks(crafted)
 }
 
-test "chains stay short after every flow has been replaced many times" {
+test "walks stay short after every flow has been replaced many times" {
   var ids = List.filled_by(1000, i => numbered(i))
   var table = full_table(ids)
   for turn in 0..50_000 {
@@ -88,7 +88,7 @@ test "chains stay short after every flow has been replaced many times" {
     expect table.add(Entry { id: ids[at], lane: 0, time: 0 })
   }
 
-  table.expect_short_chains(ids)
+  table.expect_short_walks(ids)
 }
 
 // A step takes well under a fifth of what the rest of a call does, so with no more than this many,

@@ -43,6 +43,11 @@ pub fn Key.new(bytes: [u8]) -> Key fails WrongKeySize | BlankKey {
 // keyed too, or an attacker could search for flows that share a digest, and so a lane.
 internal fn Key.digest(self, flow: [u8]) -> u64 { siphash.siphash(reveal @bytes, flow) }
 
+// Hashes a flow and its class for the table of remembered flows. No lane depends on this one.
+internal fn Key.index_hash(self, dscp: u8, flow: [u8]) -> u64 {
+  siphash.siphash13(reveal @bytes, u64(dscp), flow)
+}
+
 // Returns a lane's score for the flow that has this digest.
 internal fn Key.score(self, digest: u64, lane: Size) -> u64 {
   siphash.siphash13(reveal @bytes, digest ^ u64(lane), [])

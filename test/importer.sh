@@ -61,6 +61,7 @@ expect_refused private-field 'Key { bytes } = key'
 expect_refused private-field '_ = picker.key'
 expect_refused private-field '_ = picker.flows'
 expect_refused not-public '_ = key.digest([])'
+expect_refused not-public '_ = key.index_hash(0, [])'
 expect_refused not-public '_ = key.score(0, 0)'
 expect_refused not-listed '_ = keys.Key.new("only for testing")'
 expect_refused not-printable 'Console.print("{key}")'

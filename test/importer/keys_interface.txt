@@ -12,4 +12,5 @@ pub BlankKey is Shown {
 }
 pub fn Key.new(bytes: [u8]) -> Key fails WrongKeySize | BlankKey
 internal fn Key.digest(self, flow: [u8]) -> u64
+internal fn Key.index_hash(self, dscp: u8, flow: [u8]) -> u64
 internal fn Key.score(self, digest: u64, lane: Size) -> u64

@@ -1,0 +1,488 @@
+// The index of a hash table that never allocates. Each of a fixed number of slots may be linked
+// under a 64-bit hash, and the slots of each bucket form a digital search tree. At each slot, a
+// search turns by its hash's next digit in base 3, so any two hashes part within 41 turns.
+//
+// An attacker who can time searches can find hashes that share a bucket, but each further turn that
+// they share takes three times as many tries. So that it takes nine times as many, a slot is
+// offered two hashes, and goes where the walk is shorter.
+
+import cost
+
+// With three children, a node takes 32 bytes, which is half a cache line.
+const fan_out = 3
+
+type Turn = Int where 0 <= it < fan_out
+
+// A slot that isn't linked has no use for its node.
+type Node { hash: u64, children: [Size; fan_out] }
+
+// A place that holds a slot's number, or the number `nodes.size` if it's empty.
+type Edge = root(Size) | child(Size, Turn)
+
+// `depths` is indexed by slot, and has -1 for one that isn't linked.
+spec data Shape { depths: List<Int>, height: Int }
+
+// `roots` is indexed by bucket, and `nodes` by slot.
+internal type Trees { roots: List<Size>, nodes: List<Node>, shape: ProofOnly<Shape> }
+  where roots.size > 0
+  claim @shape.depths.size == @nodes.size
+  claim every depth in @shape.depths { depth < @shape.height }
+
+  // An edge holds only a slot whose hash leads there.
+  claim every bucket, slot in @roots {
+    @is_empty(slot) or (@is_linked(slot) and @depth(slot) == 0 and @bucket(@hash(slot)) == bucket)
+  }
+
+  claim every parent in 0..@nodes.size {
+    every turn in 0..fan_out {
+      if @is_linked(parent) { @may_follow(parent, turn, @nodes[parent].children[turn]) }
+    }
+  }
+
+  // No edge is empty on the way to a linked slot, and no other slot has its place.
+  claim every slot in 0..@nodes.size {
+    if @is_linked(slot) { not @is_empty(@roots[@bucket(@hash(slot))]) }
+  }
+
+  claim every upper in 0..@nodes.size {
+    every lower in 0..@nodes.size {
+      if @is_above(upper, lower) {
+        @depth(upper) < @depth(lower)
+          and not @is_empty(@nodes[upper].children[turn_at(@hash(lower), @depth(upper))])
+      }
+    }
+  }
+
+// Returns the digits of a hash that are left after some turns.
+spec fn route_at(hash: u64, depth: Int) -> u64 {
+  if depth <= 0 { hash } else { route_at(hash, depth - 1) / fan_out }
+}
+
+spec fn turn_at(hash: u64, depth: Int) -> Int {
+  opaque
+
+  claim 0 <= result < fan_out
+
+  Int(route_at(hash, depth) % fan_out)
+}
+
+spec fn bucket_among(count: Int, hash: u64) -> Int {
+  opaque
+
+  claim if count > 0 { 0 <= result < count }
+
+  Int(hash) * count / (1 << 64)
+}
+
+spec fn Trees.bucket(self, hash: u64) -> Int { bucket_among(@roots.size, hash) }
+
+spec fn Trees.hash(self, slot: Int) -> u64 {
+  if 0 <= slot < @nodes.size { @nodes[slot].hash } else { 0 }
+}
+
+spec fn Trees.depth(self, slot: Int) -> Int { @shape.depths.get(slot) else -1 }
+
+spec fn Trees.is_empty(self, slot: Int) -> Bool { slot == @nodes.size }
+
+internal spec fn Trees.is_linked(self, slot: Int) -> Bool { @depth(slot) >= 0 }
+
+// Searches for the two hashes go the same way, as far as this depth.
+spec fn Trees.agree(self, a: u64, b: u64, depth: Int) -> Bool {
+  @bucket(a) == @bucket(b) and every at in 0..depth { turn_at(a, at) == turn_at(b, at) }
+}
+
+// A search for this hash comes to this slot's place.
+spec fn Trees.is_on_way(self, slot: Int, hash: u64) -> Bool {
+  @is_linked(slot) and @agree(@hash(slot), hash, @depth(slot))
+}
+
+spec fn Trees.is_above(self, upper: Int, lower: Int) -> Bool {
+  upper != lower and @depth(upper) <= @depth(lower) and @is_on_way(upper, @hash(lower))
+}
+
+spec fn Trees.may_follow(self, parent: Int, turn: Int, child: Int) -> Bool {
+  @is_empty(child)
+    or (@depth(child) == @depth(parent) + 1
+      and @is_on_way(parent, @hash(child))
+      and turn_at(@hash(child), @depth(parent)) == turn)
+}
+
+// A search for this hash comes to this edge after this many turns.
+spec fn Trees.leads_to(self, hash: u64, depth: Int, edge: Edge) -> Bool {
+  match edge {
+    :root(bucket) => depth == 0 and bucket == @bucket(hash)
+    :child(parent, turn) =>
+      @is_on_way(parent, hash) and depth == @depth(parent) + 1 and turn == turn_at(hash, depth - 1)
+  }
+}
+
+spec fn Trees.target(self, edge: Edge) -> Int {
+  match edge {
+    :root(bucket) if bucket < @roots.size => @roots[bucket]
+    :child(parent, turn) if parent < @nodes.size => @nodes[parent].children[turn]
+    else => -1
+  }
+}
+
+internal spec fn Trees.is_under(self, slot: Int, hashes: [u64; 2]) -> Bool {
+  @is_linked(slot) and (@hash(slot) == hashes[0] or @hash(slot) == hashes[1])
+}
+
+internal spec fn Trees.has_distinct_hashes(self) -> Bool {
+  every later in 0..@nodes.size {
+    every slot in 0..later {
+      if @is_linked(slot) and @is_linked(later) { @hash(slot) != @hash(later) }
+    }
+  }
+}
+
+internal spec fn Trees.matches_except_at(self, other: Trees, changed: Int) -> Bool {
+  @nodes.size == other.nodes.size and every slot in 0..@nodes.size {
+    slot == changed
+      or (@is_linked(slot) == other.is_linked(slot) and @hash(slot) == other.hash(slot))
+  }
+}
+
+internal fn Trees.new(bucket_count: Size, slot_count: Size) -> Trees {
+  require bucket_count > 0
+
+  claim result.slot_count() == slot_count
+  claim every slot in 0..slot_count { not result.is_linked(slot) }
+
+  Trees {
+    roots: List.filled(bucket_count, slot_count),
+    nodes: List.filled(slot_count, Node { hash: 0, children: [slot_count; fan_out] }),
+    shape: proof_only(Shape { depths: range_list(0, slot_count).map(_ => -1), height: 0 }),
+  }
+}
+
+// Unlinks every slot.
+internal fn Trees.clear(edit self) {
+  claim @slot_count() == (old self).slot_count()
+  claim every slot in 0..@slot_count() { not @is_linked(slot) }
+
+  @roots.fill(@nodes.size)
+  @shape = proof_only(Shape { depths: range_list(0, @nodes.size).map(_ => -1), height: 0 })
+}
+
+internal fn Trees.slot_count(self) -> Size { @nodes.size }
+
+internal fn Trees.has_hash_among(self, slot: Size, hashes: [u64; 2]) -> Bool {
+  require slot < @slot_count()
+
+  @nodes[slot].hash == hashes[0] or @nodes[slot].hash == hashes[1]
+}
+
+// How far a search has got. It's at `edge`, which holds `slot`, and `route` has the turns to come.
+type Walk { edge: Edge, slot: Size, route: u64 }
+
+spec fn Trees.is_walk(self, walk: Walk, hash: u64, depth: Int) -> Bool {
+  @leads_to(hash, depth, walk.edge)
+    and walk.slot == @target(walk.edge)
+    and walk.route == route_at(hash, depth)
+    and (@is_empty(walk.slot) or (@depth(walk.slot) == depth and @is_on_way(walk.slot, hash)))
+}
+
+fn Trees.start(self, hash: u64) -> Walk {
+  claim @is_walk(result, hash, 0)
+
+  bucket = Int(hash.mul_high(u64(@roots.size)))
+  Walk { edge: :root(bucket), slot: @roots[bucket], route: hash }
+}
+
+fn Trees.step(self, walk: Walk) -> Walk {
+  require walk.slot < @slot_count()
+
+  turn = Int(walk.route % fan_out)
+  Walk {
+    edge: :child(walk.slot, turn),
+    slot: @nodes[walk.slot].children[turn],
+    route: walk.route / fan_out,
+  }
+}
+
+// The walk hasn't ended, or gone deeper than this slot.
+spec fn Trees.is_ahead(self, slot: Int, walk: Walk) -> Bool {
+  not @is_empty(walk.slot) and @depth(walk.slot) <= @depth(slot)
+}
+
+proof fn Trees.step_keeps_course(self, walk: Walk, hash: u64, depth: Int) {
+  require @is_walk(walk, hash, depth) and walk.slot < @nodes.size
+
+  claim @is_walk(@step(walk), hash, depth + 1)
+  claim every slot in 0..@nodes.size {
+    if @hash(slot) == hash and slot != walk.slot and @is_ahead(slot, walk) {
+      @is_ahead(slot, @step(walk))
+    }
+  }
+
+  claim if @has_distinct_hashes() { depth < 41 or @is_empty(@step(walk).slot) }
+
+  if not @is_empty(@step(walk).slot) { @stays_shallow(walk.slot, @step(walk).slot) }
+}
+
+// Returns a slot that passes the test, and tries every one that's under either hash before it gives
+// up. The two walks take turns, so that the processor can wait for the memory of both at once.
+internal fn Trees.find(self, hashes: [u64; 2], passes: fn(Size) -> Bool) -> Size? {
+  var first = @start(hashes[0]), second = @start(hashes[1])
+  spec var depth = 0
+  while first.slot < @nodes.size or second.slot < @nodes.size {
+    invariant @is_empty(first.slot) or @is_walk(first, hashes[0], depth)
+    invariant @is_empty(second.slot) or @is_walk(second, hashes[1], depth)
+    invariant every slot in 0..@nodes.size {
+      if @is_linked(slot) and passes(slot) {
+        (@hash(slot) != hashes[0] or @is_ahead(slot, first))
+          and (@hash(slot) != hashes[1] or @is_ahead(slot, second))
+      }
+    }
+
+    invariant if @has_distinct_hashes() {
+      depth <= 41 + Int(@is_empty(first.slot) and @is_empty(second.slot))
+        and cost.steps() <= 20 * (depth + 1)
+    }
+
+    decreases @shape.height - depth
+
+    if first.slot < @nodes.size {
+      if passes(first.slot) { return first.slot }
+      proof @step_keeps_course(first, hashes[0], depth)
+      first = @step(first)
+    }
+
+    if second.slot < @nodes.size {
+      if passes(second.slot) { return second.slot }
+      proof @step_keeps_course(second, hashes[1], depth)
+      second = @step(second)
+    }
+
+    spec depth += 1
+  }
+
+  none
+}
+
+// Links a slot under whichever hash comes to an empty edge sooner.
+internal fn Trees.link(edit self, slot: Size, hashes: [u64; 2]) {
+  require slot < @slot_count()
+  proved require not @is_linked(slot)
+
+  claim @is_under(slot, hashes) and @matches_except_at(old self, slot)
+  claim if (old self).has_distinct_hashes() { cost.steps() <= 100 }
+
+  var first = @start(hashes[0]), second = @start(hashes[1])
+  spec var depth = 0
+  while first.slot < @nodes.size and second.slot < @nodes.size {
+    invariant @is_walk(first, hashes[0], depth) and @is_walk(second, hashes[1], depth)
+    invariant if @has_distinct_hashes() {
+      depth <= 41 + Int(@is_empty(first.slot)) and cost.steps() <= depth + 10
+    }
+
+    decreases @shape.height - depth
+
+    proof @step_keeps_course(first, hashes[0], depth)
+    proof @step_keeps_course(second, hashes[1], depth)
+    first = @step(first)
+    second = @step(second)
+    spec depth += 1
+  }
+
+  if first.slot < @nodes.size {
+    @link_leaf(slot, hashes[1], second.edge)
+  } else {
+    @link_leaf(slot, hashes[0], first.edge)
+  }
+}
+
+fn Trees.link_leaf(edit self, slot: Size, hash: u64, edge: Edge) {
+  spec depth = if edge is :child(parent, _) { (old self).depth(parent) + 1 } else { 0 }
+
+  require slot < @slot_count()
+  proved require not @is_linked(slot) and @leads_to(hash, depth, edge) and @is_empty(@target(edge))
+
+  claim @is_linked(slot) and @hash(slot) == hash and @matches_except_at(old self, slot)
+
+  // No slot is at that edge or below it, and every edge above it is filled.
+  prove every other in 0..@nodes.size {
+    if @is_linked(other) and @depth(other) >= depth { not @agree(@hash(other), hash, depth) }
+  }
+
+  prove every other in 0..@nodes.size {
+    if @is_on_way(other, hash) {
+      @depth(other) < depth
+        and ((edge is :child(parent, _) and other == parent)
+          or not @is_empty(@nodes[other].children[turn_at(hash, @depth(other))]))
+    }
+  }
+
+  @nodes[slot] = Node { hash, children: [@nodes.size; fan_out] }
+  point(edit @roots, edit @nodes, edge, slot)
+  @shape = proof_only(
+    Shape { depths: @shape.depths.with_item_at(slot, depth), height: max(@shape.height, depth + 1) }
+  )
+}
+
+// Takes a slot out. A leaf from below it takes its place, so no slot goes deeper.
+internal fn Trees.unlink(edit self, slot: Size) {
+  require slot < @slot_count()
+  proved require @is_linked(slot)
+
+  claim not @is_linked(slot) and @matches_except_at(old self, slot)
+  claim if (old self).has_distinct_hashes() { cost.steps() <= 1000 }
+
+  leaf = @leaf_below(slot)
+  @unlink_leaf(leaf)
+  if leaf != slot { @give_place(slot, leaf) }
+}
+
+spec fn Trees.is_leaf(self, slot: Int) -> Bool {
+  @is_linked(slot) and every turn in 0..fan_out { @is_empty(@nodes[slot].children[turn]) }
+}
+
+// Returns the slot itself if it's a leaf.
+fn Trees.leaf_below(self, slot: Size) -> Size {
+  require slot < @slot_count()
+  proved require @is_linked(slot)
+
+  claim @is_leaf(result) and @is_on_way(slot, @hash(result))
+  claim if @has_distinct_hashes() { cost.steps() <= 400 }
+
+  var leaf = slot
+  while @nodes[leaf].children.min() is some(child) and child < @nodes.size {
+    invariant @depth(slot) <= @depth(leaf) and @is_on_way(slot, @hash(leaf))
+    invariant if @has_distinct_hashes() { cost.steps() <= 8 * (min(@depth(leaf), 41) + 1) }
+    decreases @shape.height - @depth(leaf)
+
+    proof @stays_shallow(leaf, child)
+    leaf = child
+  }
+
+  leaf
+}
+
+fn Trees.edge_to(self, slot: Size) -> Edge {
+  require slot < @slot_count()
+  proved require @is_linked(slot)
+
+  claim @leads_to(@hash(slot), @depth(slot), result) and @target(result) == slot
+  claim if @has_distinct_hashes() { cost.steps() <= 100 }
+
+  var walk = @start(@nodes[slot].hash)
+  spec var depth = 0
+  while walk.slot != slot {
+    invariant @is_walk(walk, @hash(slot), depth) and @is_ahead(slot, walk)
+    invariant if @has_distinct_hashes() { depth <= 41 and cost.steps() <= depth + 10 }
+    decreases @depth(slot) - depth
+
+    proof @step_keeps_course(walk, @hash(slot), depth)
+    walk = @step(walk)
+    spec depth += 1
+  }
+
+  walk.edge
+}
+
+fn Trees.unlink_leaf(edit self, leaf: Size) {
+  require leaf < @slot_count()
+  proved require @is_leaf(leaf)
+
+  claim @shape.depths == (old @shape.depths).with_item_at(leaf, -1)
+  claim @roots.size == old @roots.size
+  claim if (old self).has_distinct_hashes() { cost.steps() <= 200 }
+  claim every slot in 0..@nodes.size { @hash(slot) == (old self).hash(slot) }
+
+  edge = @edge_to(leaf)
+  proof @has_one_edge(leaf, edge)
+
+  // The edge is on the way to no other slot.
+  prove every other in 0..@nodes.size {
+    if @is_linked(other) and other != leaf { not @is_above(leaf, other) }
+  }
+
+  point(edit @roots, edit @nodes, edge, @nodes.size)
+  @shape = proof_only(Shape { depths: @shape.depths.with_item_at(leaf, -1), height: @shape.height })
+}
+
+// Unlinks a slot, and links its heir there, under the hash that the heir had.
+fn Trees.give_place(edit self, slot: Size, heir: Size) {
+  require slot < @slot_count() and heir < @slot_count()
+  proved require not @is_linked(heir) and @is_on_way(slot, @hash(heir))
+
+  claim @shape.depths
+    == (old @shape.depths).with_item_at(heir, (old self).depth(slot)).with_item_at(slot, -1)
+  claim every each in 0..@nodes.size { @hash(each) == (old self).hash(each) }
+  claim if (old self).has_distinct_hashes() { cost.steps() <= 200 }
+
+  // The heir is above just the slots that this one is, and below the same ones.
+  prove every other in 0..@nodes.size {
+    @agree(@hash(heir), @hash(other), @depth(slot)) == @is_on_way(slot, @hash(other))
+  }
+
+  prove every other in 0..@nodes.size {
+    if @is_linked(other) and @depth(other) <= @depth(slot) {
+      @is_on_way(other, @hash(heir)) == @is_on_way(other, @hash(slot))
+    }
+  }
+
+  edge = @edge_to(slot)
+  proof @has_one_edge(slot, edge)
+  @nodes[heir].children = @nodes[slot].children
+  point(edit @roots, edit @nodes, edge, heir)
+  @shape = proof_only(
+    Shape {
+      depths: @shape.depths.with_item_at(heir, @shape.depths[slot]).with_item_at(slot, -1),
+      height: @shape.height,
+    }
+  )
+}
+
+fn point(edit roots: [Size], edit nodes: [Node], edge: Edge, slot: Size) {
+  require match edge {
+    :root(bucket) => bucket < roots.size
+    :child(parent, _) => parent < nodes.size
+  }
+
+  match edge {
+    :root(bucket) => roots[bucket] = slot
+    :child(parent, turn) => nodes[parent].children[turn] = slot
+  }
+}
+
+proof fn Trees.has_one_edge(self, slot: Int, edge: Edge) {
+  require @is_linked(slot) and @leads_to(@hash(slot), @depth(slot), edge)
+
+  claim every bucket, root in @roots {
+    if root == slot { edge is :root(own) and own == bucket }
+  }
+
+  claim every parent in 0..@nodes.size {
+    every turn in 0..fan_out {
+      if @is_linked(parent) and @nodes[parent].children[turn] == slot {
+        edge is :child(own, own_turn) and own == parent and own_turn == turn
+      }
+    }
+  }
+}
+
+// A slot that's 41 turns deep shares its whole hash with any slot below it.
+proof fn Trees.stays_shallow(self, upper: Int, lower: Int) {
+  require @is_above(upper, lower)
+
+  claim if @has_distinct_hashes() { @depth(upper) < 41 }
+
+  if @depth(upper) >= 41 { turns_decide_route(@hash(upper), @hash(lower), 0) }
+}
+
+proof fn turns_decide_route(a: u64, b: u64, depth: Int) {
+  require 0 <= depth <= 41 and every at in depth..41 { turn_at(a, at) == turn_at(b, at) }
+
+  claim route_at(a, depth) == route_at(b, depth)
+  decreases 41 - depth
+
+  if depth == 41 {
+    prove route_at(a, 41) == 0 by { unfold route_at(a, 41) 42 }
+    prove route_at(b, 41) == 0 by { unfold route_at(b, 41) 42 }
+  } else {
+    turns_decide_route(a, b, depth + 1)
+    prove turn_at(a, depth) == turn_at(b, depth)
+  }
+}
