@@ -91,6 +91,13 @@ fn check_restart(lane_count: Size, room: Size) {
   }
 
   if picker.restore(63, long_flow(room), lane: 0, time: 0) { panic("the room isn't full") }
+
+  // The same flows are read back again, with a time that's earlier than any of theirs.
+  for i, lane in lanes {
+    if not picker.restore(63, long_flow(i), lane, time: -1) { panic("flow {i} was turned down") }
+  }
+
+  if picker.forget_before(0) != 0 { panic("a flow's time went back") }
   if picker.flow_count() != room or picker.flow_count_on(0) != 0 { panic("the counts are wrong") }
 
   picker.set_allowed(63, List.filled_by(lane_count, lane => lane))
