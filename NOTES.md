@@ -1,6 +1,13 @@
 # Notes
 ## Open questions
-None.
+- Is it enough that a sender's cost rises ninefold for each step? Rule 16 has no limit on its
+  packets, but in a room far larger than the processor's cache, a patient one can pass four times,
+  and README.md says when. Stopping that would take indexing the room afresh, which would let a
+  sender stall one call for a time that grows with the room. Rule 13 forbids that, and is kept.
+- Does "ordinary use may take a fifth more time" hold for each call by itself? It's read as the
+  whole of a flow's life. Each call on one flow meets it, and so does a sweep that forgets a few.
+  But a sweep that forgets most of the room takes up to twice as long as it did with the earlier
+  index, and making a large port up to 1.5 times.
 
 ## What must always hold
 1. A flow is only ever sent to a lane that its class allows and that is up, even if it was restored
@@ -25,9 +32,12 @@ None.
 12. A draining lane is chosen only if all of the class's usable lanes are draining. Draining and
     being down are separate, and neither changes the other.
 13. Placing, restoring or forgetting one flow takes no more steps on average as the room grows, even
-    when it's full, after long use, or with flows that were crafted without the port's present key.
+    when it's full or after long use. Nobody without the port's present key can make a flow's cost
+    grow in step with the room, even by timing the port.
 14. Restoring a flow changes no setting and no other flow. If it isn't restored, nothing changes.
 15. A remembered flow's time never goes back.
+16. A sender without the key, even with exact timings, can't make its flows take over four times as
+    long on average as ordinary ones, and the firmware needn't do anything. See the first question.
 
 ## Other rules
 - A flow is any bytes that the caller chooses. The package doesn't parse packets.

@@ -123,19 +123,31 @@ The lane may be draining, down or not yet allowed. A restored flow is like any o
 `restore` returns false, and changes nothing, if the flow is new and the room is full, if it's over 40 bytes, or if it's already remembered on another lane. That last happens when a flow is placed before its turn to be restored, and it then stays where `place` put it. To move it anyway, `forget` it first. One that's already remembered on the same lane is restored even in a full room, and keeps the later of its two times.
 
 ### Time and memory
-Room for a flow takes 105 bytes, whatever the flow's size, and all of it is allocated when the port is made. So room for 65,536 takes 6.6 MiB.
+Room for a flow takes 120 bytes, whatever the flow's size, and all of it is allocated when the port is made. So room for 65,536 takes 7.5 MiB.
 
-These times are for IPv4 flows in a random order, on a full port with 8 lanes, on a recent Xeon. The number of steps doesn't grow with the room, but a large table doesn't fit in the processor's caches.
+These times are for IPv4 flows in a random order, on a full port with 8 lanes, on a recent Xeon. The average number of steps doesn't grow with the room, but a large table doesn't fit in the processor's caches.
 
 | Room | Placing a kept flow | Placing an unremembered one | Forgetting one and placing it as new |
 |-:|-:|-:|-:|
-| 1,024 | 90 ns | 180 ns | 280 ns |
-| 65,536 | 370 ns | 360 ns | 650 ns |
-| 1,048,576 | 590 ns | 560 ns | 870 ns |
+| 1,024 | 65 ns | 165 ns | 230 ns |
+| 65,536 | 150 ns | 210 ns | 360 ns |
+| 1,048,576 | 420 ns | 430 ns | 700 ns |
 
 Restoring a flow takes 100 to 200 ns less than placing it as new, since no lane has to be chosen.
 
-Three calls go through the whole room. With room for a million, `forget_before` and `forget_lane` take 10 to 30 ms. `set_key` takes about 200 ms if that room is full, since it indexes the flows under the new key, so that knowing the old one doesn't help anyone to slow the port down.
+Three calls go through the whole room. With room for a million, `forget_before` and `forget_lane` take from 6 ms, if they forget nothing, to 50 ms, if they forget everything. `set_key` takes about 150 ms if that room is full, since it indexes the flows under the new key, so that knowing the old one doesn't help anyone to slow the port down.
+
+### What a sender can still do
+The firmware needn't watch for crafted flows, and no sender can make a call go through the room. A search for a flow takes two walks side by side, and each passes at most 42 flows, unless two flows share a whole 64-bit keyed hash. So at worst, placing, restoring or forgetting one flow takes about 10 µs, even for flows that were crafted with the key. Choosing a lane, if the flow needs one, adds the time that's given below.
+
+A sender can still fill the room, so that later flows are unremembered, and it can tell by timing whether a flow is remembered. It can also keep its slowest flows, to lengthen its own walks from the usual one or two, but each further step takes it about nine times as many exactly timed packets. After 100 million, its flows took as long as ordinary ones with room for 4,096. This is how long it takes to place flows with long walks, as a multiple of the ordinary time, in calls that run back to back:
+
+| Flows in each walk | Packets needed, as an estimate | Room for 1,024 | Room for 65,536 | Room for 1,048,576 |
+|-:|-:|-:|-:|-:|
+| 6 | 20,000 times the room | 1.2 | 1.7 | 3.1 |
+| 9 | 20 million times the room | 1.3 | 2.2 | 4.4 |
+
+So the time to place a flow passes four times only in a room that's far larger than the processor's cache, after months of doing nothing else. In such a room, forgetting a flow that isn't remembered gets there within hours, since it's ordinarily so quick. `set_key` undoes all of a sender's work.
 
 ## How a lane is chosen
 The flow's digest is SipHash-2-4 of its bytes. A lane's score is SipHash-1-3 of the eight little-endian bytes of `digest ^ lane`, under the same key. The usable lane with the highest score wins, and a tie goes to the lower lane. Draining lanes are left out, unless all the usable ones are draining. On a recent Xeon, an IPv4 flow takes about 45 ns with 2 lanes to choose from, 105 ns with 8, and 690 ns with 64.
@@ -173,18 +185,19 @@ Remembered flows:
 - Each way of forgetting forgets exactly the flows that it names, and its answer is right.
 - The counts are exact, and no flow is remembered twice.
 
-Memory and panics:
+Steps, memory and panics:
+- The steps that it takes to place, restore or forget one flow have a limit that doesn't depend on the room or on which flows are remembered, as long as no two of those share a 64-bit hash. For `place`, it grows with the flow's size and the class's lanes. The limit is a loose one, of some thousands of steps as Stet counts them.
 - `pick`, placing, restoring, forgetting and counting never allocate or free memory, never panic, and always end.
 - Making a key or a port, and changing a port's key or settings, never panic and always end, as long as there's enough memory.
 
 The proofs stop at three places:
 - They assume that your numbers are in range. A `Dscp` outside 0 to 63, or a negative lane count or room, panics as you pass it.
 - The rule about allocating and freeing is checked for this package's own native build. To have it checked in your program, put `claim never allocates` and `claim never frees` on the function that makes those calls, as test/importer.sh does. It's never checked for JavaScript.
-- They take Stet's `siphash` to match its definition, and say nothing of how long a call takes.
+- They take Stet's `siphash` to match its definition, and they count a call's steps and not its time.
 
 ## What's only tested
 - Flows spread evenly, including IPv4 and IPv6 5-tuples that differ in any one byte, flows that leave a downed lane, and those that were crafted for another key or collected before a change of key. These tests use a few fixed keys. That nobody can predict a lane without the key rests on SipHash, and isn't proved.
-- Placing, restoring or forgetting one flow takes few steps on average, whatever the room. Each walks one chain of a hash table. The tests measure the chains of full tables, including after long use, with the same bytes in every class, and with flows that were crafted for an earlier key. That nobody without the key can craft a long chain rests on SipHash. The times and the memory above were measured by hand.
+- Placing, restoring or forgetting one flow takes few steps on average, whatever the room. The tests measure the walks in full tables, including after long use, with the same bytes in every class, and with flows that were crafted for an earlier key. They also play senders that see the exact steps, in rooms of up to 1,024, and test/slow_sender.stet plays one that has a real clock. That nobody without the key can do better, or find two flows with one hash, rests on SipHash. The times and the memory above were measured by hand, and those for long walks with forged hashes.
 - Stet's definition of SipHash, which the proofs start from, is the standard one, so answers stay the same from one release to the next. Hashes and lanes are compared with fixed values from a separate implementation.
 - Changing one port's key leaves other ports with the old key alone.
 - An importer can't read a key back, old or new. The compiler keeps a `Key`'s bytes inside keys.stet, but can't tell whether a function there gives them away. So test/importer.sh, which `stet test --scripts` runs, fails on any change to the package's interface or that file's. It also tries to read, print, compare and serialize a key from another project, and checks that no call can log or send anything. The bytes that you made the key from are still yours to protect.
