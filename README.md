@@ -99,17 +99,31 @@ fn main() {
 Taking a lane down and bringing it up doesn't end a drain, and nor does a new key. If all of a class's usable lanes are draining, it chooses among them as if none were, so give it another lane or the drain may never finish. Unremembered flows aren't counted, and leave a lane as soon as its drain starts. To end a drain that a long flow is holding up, take the lane down, which moves each flow when it's next placed.
 
 ### Restarting
-A new port remembers nothing, so even with the same key it would move each flow that isn't on `pick`'s lane. Read the running flows back from the hardware, and restore them, a few at a time if you like:
+A new port remembers nothing, so even with the same key it would move each flow that isn't on `pick`'s lane. Its lanes all start up, and none is draining, so store which were down or draining, and reload those. Read the running flows back from the hardware, and restore them, a few at a time if you like:
 
 ```stet
 import net/lanepicker { Dscp, Key, Picker }
 
 data Running { dscp: Dscp, flow: List<u8>, lane: Int }
 
-fn restart(stored_key: [u8], read_back: [Running], now: Int) -> Picker {
+// A bad record is reported, and the rest are still loaded.
+fn restart(stored_key: [u8], down: [Int], draining: [Int], read_back: [Running], now: Int)
+    -> Picker {
   var picker = Picker.new(Key.new(stored_key), lane_count: 8, room: 65_536)
+  for lane in down {
+    picker.take_down(lane) catch e { Console.print("a lane wasn't taken down: {e}") }
+  }
+
+  for lane in draining {
+    picker.start_draining(lane) catch e { Console.print("a lane wasn't drained: {e}") }
+  }
+
   for running in read_back {
-    was_restored = picker.restore(running.dscp, running.flow, running.lane, time: now)
+    was_restored = picker.restore(running.dscp, running.flow, running.lane, time: now) catch e {
+      Console.print("a flow wasn't restored: {e}")
+      continue
+    }
+
     if not was_restored { Console.print("a flow on lane {running.lane} may move") }
   }
 
@@ -118,7 +132,7 @@ fn restart(stored_key: [u8], read_back: [Running], now: Int) -> Picker {
 }
 ```
 
-The lane may be draining, down or not yet allowed. A restored flow is like any other remembered one, and is judged when it's next placed, so finish loading the settings before you place any.
+The lane may be draining, down or not yet allowed. A restored flow is like any other remembered one, and is judged when it's next placed, so finish loading the settings before you place any. A lane that the port doesn't have is refused with `NoSuchLane`, so catch that for each record, or one bad record costs you the whole port.
 
 `restore` returns false, and changes nothing, if the flow is new and the room is full, if it's over 40 bytes, or if it's already remembered on another lane. That last happens when a flow is placed before its turn to be restored, and it then stays where `place` put it. To move it anyway, `forget` it first. One that's already remembered on the same lane is restored even in a full room, and keeps the later of its two times.
 
@@ -199,5 +213,6 @@ The proofs stop at three places:
 - Flows spread evenly, including IPv4 and IPv6 5-tuples that differ in any one byte, flows that leave a downed lane, and those that were crafted for another key or collected before a change of key. These tests use a few fixed keys. That nobody can predict a lane without the key rests on SipHash, and isn't proved.
 - Placing, restoring or forgetting one flow takes few steps on average, whatever the room. The tests measure the walks in full tables, including after long use, with the same bytes in every class, and with flows that were crafted for an earlier key. They also play senders that see the exact steps, in rooms of up to 1,024, and test/slow_sender.stet plays one that has a real clock. That nobody without the key can do better, or find two flows with one hash, rests on SipHash. The times and the memory above were measured by hand, and those for long walks with forged hashes.
 - Stet's definition of SipHash, which the proofs start from, is the standard one, so answers stay the same from one release to the next. Hashes and lanes are compared with fixed values from a separate implementation.
+- The example in "Restarting" reloads or reports every record. test/restart.sh runs it as it's written here.
 - Changing one port's key leaves other ports with the old key alone.
 - An importer can't read a key back, old or new. The compiler keeps a `Key`'s bytes inside keys.stet, but can't tell whether a function there gives them away. So test/importer.sh, which `stet test --scripts` runs, fails on any change to the package's interface or that file's. It also tries to read, print, compare and serialize a key from another project, and checks that no call can log or send anything. The bytes that you made the key from are still yours to protect.
