@@ -19,7 +19,8 @@
 4. Taking a lane out moves only the flows that were on it. Putting it back undoes just that for
    `pick`, and moves no remembered flow.
 5. Flows spread evenly, and nobody without the key can tell where an untried flow will go.
-6. No code outside the package can read a key back, old or new.
+6. No Stet code outside the package can read a key back, old or new. That doesn't cover the firmware
+   that wraps the package, or a crash dump. A key is in memory in the clear, and is never wiped.
 7. Choosing a lane, placing, restoring, forgetting and counting never allocate or free memory, never
    panic and always end.
 8. A key whose 16 bytes are all the same never reaches a port. Any other 16 bytes are accepted, and

@@ -10,7 +10,7 @@ const voice: Dscp = 46
 
 fn main() {
   // Store these bytes secretly and use them again, if flows should keep their lanes after a restart.
-  // A Key can't give them back.
+  // A Key can't give them back to Stet code.
   key_bytes = Random.bytes(16)
   var picker = Picker.new(Key.new(key_bytes), lane_count: 8)
   picker.set_allowed(voice, [5, 6, 7])
@@ -46,6 +46,8 @@ Storage that was never written reads as all 0x00 or all 0xff, which is why a bla
 A change that names a lane the port doesn't have fails with `NoSuchLane`, which holds the first such lane, and changes nothing. Such a lane counts no flows, and isn't draining. A `Dscp` is 0 to 63, and passing another number panics, so use `Int(tos >> 2)` for a header's byte, and `Dscp.of(n)` for a number that an operator typed. A negative lane count or room panics too. Setting a port up uses the heap, and those two have no limit but memory, so check one that comes from outside.
 
 The package exports nothing to C, so C firmware needs a small wrapper in Stet, whose `export fn`s make these calls.
+
+A key is hidden only from Stet code that imports the package. Its 16 bytes are in the port's memory in the clear, more than once, and nothing wipes them, even when the key is changed or the port is dropped. So the wrapping firmware, any other code that can read that memory, a debugger or a crash dump can still have the key. Protect a dump as you would the stored key, and give the port a new key if one gets out.
 
 demo/main.stet shows flows moving as lanes go down, and bench/main.stet times `pick`, `place` and `restore`. Build either as in `stet build demo/main.stet -o tmp/demo`, and run tmp/demo.
 
@@ -215,4 +217,4 @@ The proofs stop at three places:
 - Stet's definition of SipHash, which the proofs start from, is the standard one, so answers stay the same from one release to the next. Hashes and lanes are compared with fixed values from a separate implementation.
 - The example in "Restarting" reloads or reports every record. test/restart.sh runs it as it's written here.
 - Changing one port's key leaves other ports with the old key alone.
-- An importer can't read a key back, old or new. The compiler keeps a `Key`'s bytes inside keys.stet, but can't tell whether a function there gives them away. So test/importer.sh, which `stet test --scripts` runs, fails on any change to the package's interface or that file's. It also tries to read, print, compare and serialize a key from another project, and checks that no call can log or send anything. The bytes that you made the key from are still yours to protect.
+- Stet code that imports the package can't read a key back, old or new. The compiler keeps a `Key`'s bytes inside keys.stet, but can't tell whether a function there gives them away. So test/importer.sh, which `stet test --scripts` runs, fails on any change to the package's interface or that file's. It also tries to read, print, compare and serialize a key from another project, and checks that no call can log or send anything. The bytes that you made the key from, and the port's memory, are still yours to protect.

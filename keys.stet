@@ -1,5 +1,5 @@
 // The secret key, and the hashes that are made with it. Keep this module small, since it's the only
-// code that can read a key. test/importer.sh fails if it offers anything new to other code.
+// Stet code that can read a key. test/importer.sh fails if it offers anything new to other code.
 //
 // Any change to these hashes moves most of the flows on every port whose firmware is upgraded.
 
@@ -10,7 +10,8 @@ sealed Hidden
 // The rule is in the type, so that no later way of making a key can skip it.
 type KeyBytes = [u8; 16] where it != [it[0]; 16]
 
-// The secret that decides which flows go to which lanes. It can't be read back or printed.
+// The secret that decides which flows go to which lanes. Other Stet code can't read it back or
+// print it, but it's in memory in the clear, and is never wiped.
 pub type Key { bytes: Hidden<KeyBytes> }
 
 pub data WrongKeySize { size: Size }
