@@ -52,7 +52,8 @@
 - Listing a lane twice for a class gives it no extra share of the flows.
 - A class may be allowed a lane that's down, and the lane stays down.
 - Starting and stopping a drain aren't counted either, and a lane that's down may be drained.
-- A time is any Int, in any unit, and may be negative or earlier than the last one given.
+- A time is any Int, in any unit, and may be negative or earlier than the last one given. An earlier
+  one counts as a late packet, and never as a clock that has wrapped.
 - A flow of over 40 bytes is never remembered, so forgetting it answers that it wasn't.
 - A flow may be restored on any lane that the port has. Any other lane is refused first, so even if
   the room is full or the flow is too long.

@@ -61,7 +61,9 @@ Make the port with room, and call `place` instead of `pick`, for every packet if
 | `:new` | wasn't remembered. | `pick`'s, where it's now remembered |
 | `:unremembered` | can't be remembered, since the room is full or it's over 40 bytes. | `pick`'s, which may differ next time |
 
-A flow is judged only when it's placed, so one that sends nothing while its lane is down is still there when the lane comes back. Its time is the latest that it was placed or restored with, in any unit that you like. Nothing is pushed out and nothing expires, so call `forget` when a flow ends and `forget_before` now and then. Otherwise the room fills, as anyone who can send many flows can make it do, and later flows are unremembered.
+A flow is judged only when it's placed, so one that sends nothing while its lane is down is still there when the lane comes back. Its time is the latest that it was placed or restored with. Nothing is pushed out and nothing expires, so call `forget` when a flow ends and `forget_before` now and then. Otherwise the room fills, as anyone who can send many flows can make it do, and later flows are unremembered.
+
+Times may be in any unit, but the clock mustn't wrap or be set back. The package can't tell that from a late packet, so a flow would keep its older, larger time, wouldn't look idle, and would keep its room and hold up a drain. So don't use a 32-bit tick counter or the time of day. Use a 64-bit monotonic clock, such as the nanoseconds since boot, or widen a short counter by counting its wraps. If that clock starts again at a restart, restore flows with its present time, and not with one from before.
 
 ### Draining a lane
 A draining lane keeps its remembered flows, and `pick` and `place` pass over it when they choose. This drains one from start to end:

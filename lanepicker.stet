@@ -243,7 +243,8 @@ fn Picker.best_lane(self, dscp: Dscp, digest: u64, draining: Bool) -> Int? {
 }
 
 // Returns a flow's lane and remembers it, so that the flow stays there for as long as that lane is
-// usable. Returns none, and changes nothing, if the class has no usable lane.
+// usable. Returns none, and changes nothing, if the class has no usable lane. The flow keeps its
+// latest time, so the clock mustn't wrap or be set back.
 pub fn Picker.place(edit self, dscp: Dscp, flow: [u8], time: Int) -> Placement? {
   spec before = old self
   spec placed = FlowId.of(u8(dscp), flow)

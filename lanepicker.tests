@@ -667,6 +667,13 @@ test "flows are forgotten by their latest time, and not by their last" {
   expect answers.join(", ") == "new 6, new 4, kept 6"
 }
 
+test "a clock that wraps looks like a late packet, so the flow keeps its larger time" {
+  var picker = port_with_room(16)
+  for time in [4_294_967_295, 5] { _ = picker.place(voice, call(40_000), time) }
+  expect picker.forget_before(1_000_000) == 0
+  expect picker.forget_before(4_294_967_296) == 1
+}
+
 test "a time may be any number, and doesn't advance while the class has no lane" {
   var picker = port_with_room(16)
   _ = picker.place(voice, "first", Int.min_value())
