@@ -165,7 +165,7 @@ A sender can still fill the room, so that later flows are unremembered, and it c
 | 6 | 20,000 times the room | 1.2 | 1.7 | 3.1 |
 | 9 | 20 million times the room | 1.3 | 2.2 | 4.4 |
 
-So the time to place a flow passes four times only in a room that's far larger than the processor's cache, after months of doing nothing else. In such a room, forgetting a flow that isn't remembered gets there within hours, since it's ordinarily so quick. `set_key` undoes all of a sender's work.
+So the time to place a flow passes four times only in a room that's far larger than the processor's cache, after the port has spent weeks or months on nothing else. In such a room, forgetting a flow that isn't remembered gets there within hours, since it's ordinarily so quick. `set_key` undoes all of a sender's work.
 
 ## How a lane is chosen
 The flow's digest is SipHash-2-4 of its bytes. A lane's score is SipHash-1-3 of the eight little-endian bytes of `digest ^ lane`, under the same key. The usable lane with the highest score wins, and a tie goes to the lower lane. Draining lanes are left out, unless all the usable ones are draining. On a recent Xeon, an IPv4 flow takes about 45 ns with 2 lanes to choose from, 105 ns with 8, and 690 ns with 64.
