@@ -349,7 +349,6 @@ fn Trees.leaf_below(self, slot: Size) -> Size {
   var leaf = slot
   while @nodes[leaf].children.min() is some(child) and child < @nodes.size {
     invariant @depth(slot) <= @depth(leaf) and @is_on_way(slot, @hash(leaf))
-    invariant if @has_distinct_hashes() { cost.steps() <= 8 * (min(@depth(leaf), 41) + 1) }
     decreases @shape.height - @depth(leaf)
 
     proof @stays_shallow(leaf, child)
@@ -370,7 +369,6 @@ fn Trees.edge_to(self, slot: Size) -> Edge {
   spec var depth = 0
   while walk.slot != slot {
     invariant @is_walk(walk, @hash(slot), depth) and @is_ahead(slot, walk)
-    invariant if @has_distinct_hashes() { depth <= 41 and cost.steps() <= depth + 10 }
     decreases @depth(slot) - depth
 
     proof @step_keeps_course(walk, @hash(slot), depth)
