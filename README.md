@@ -203,15 +203,15 @@ Remembered flows:
 - Each way of forgetting forgets exactly the flows that it names, and its answer is right.
 - The counts are exact, and no flow is remembered twice.
 
-Steps, memory and panics:
-- The steps that it takes to place, restore or forget one flow have a limit that doesn't depend on the room or on which flows are remembered, as long as no two of those share a 64-bit hash. For `place`, it grows with the flow's size and the class's lanes. The limit is a loose one, of some thousands of steps as Stet counts them.
+Walks, memory and panics:
+- Finding, adding or removing a flow in the index takes at most 84 turns, and removing one goes down at most 42 levels to fill its place. That holds whatever the room and however the flows were chosen, as long as no two remembered flows share a 64-bit hash. That `place`, `restore` and `forget` do no other work that grows with the room is only measured.
 - `pick`, placing, restoring, forgetting and counting never allocate or free memory, never panic, and always end.
 - Making a key or a port, and changing a port's key or settings, never panic and always end, as long as there's enough memory.
 
 The proofs stop at three places:
 - They assume that your numbers are in range. A `Dscp` outside 0 to 63, or a negative lane count or room, panics as you pass it.
 - The rule about allocating and freeing is checked for this package's own native build. To have it checked in your program, put `claim never allocates` and `claim never frees` on the function that makes those calls, as test/importer.sh does. It's never checked for JavaScript.
-- They take Stet's `siphash` to match its definition, and they count a call's steps and not its time.
+- They take Stet's `siphash` to match its definition, and say nothing of how long a call takes.
 
 ## What's only tested
 - Flows spread evenly, including IPv4 and IPv6 5-tuples that differ in any one byte, flows that leave a downed lane, and those that were crafted for another key or collected before a change of key. These tests use a few fixed keys. That nobody can predict a lane without the key rests on SipHash, and isn't proved.

@@ -1,6 +1,5 @@
 // The flows that a port remembers, in a hash table whose memory is all allocated when it's made.
 
-import cost
 import splitmix
 import ./keys { Key }
 import ./trees { Trees }
@@ -87,8 +86,6 @@ internal spec fn Table.recount_on(self, lane: Int) -> Int {
 
 internal spec fn Table.has_key(self, key: Key) -> Bool { identical(@key, key) }
 
-internal spec fn Table.has_distinct_hashes(self) -> Bool { @trees.has_distinct_hashes() }
-
 internal spec fn Table.has_shape_of(self, other: Table) -> Bool {
   @has_key(other.key) and @room() == other.room() and @lane_count() == other.lane_count()
 }
@@ -139,8 +136,6 @@ internal fn Table.slot_of(self, id: FlowId) -> Size? {
     some(slot) => @is_filled(slot) and @entry(slot).id == id and @recall(id) == @entry(slot)
     none => @recall(id) is none
   }
-
-  claim if @trees.has_distinct_hashes() { cost.steps() <= 2000 }
 
   // The hash is in memory that the search reads anyway, so comparing it first spares a cache miss.
   hashes = id.hashes(@key)

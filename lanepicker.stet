@@ -432,11 +432,6 @@ internal spec fn Picker.memory_of(self, dscp: Dscp, flow: [u8]) -> Entry? {
   @recall(try FlowId.of(u8(dscp), flow))
 }
 
-// No two remembered flows are indexed under the same 64-bit hash.
-internal spec fn Picker.has_distinct_hashes(self) -> Bool { @flows.has_distinct_hashes() }
-
-internal spec fn Picker.allowed_count(self, dscp: Dscp) -> Int { @allowed[dscp].size }
-
 // Only the remembered flows may differ.
 internal spec fn Picker.has_settings_of(self, other: Picker) -> Bool {
   identical(@key, other.key)

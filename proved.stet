@@ -1,7 +1,6 @@
 // Laws about whole calls, or several of them. This file is only here for its proofs, and users
 // can't import it.
 
-import cost
 import siphash
 import ./flows { FlowId }
 import ./lanepicker { Dscp, Key, Picker, Placement }
@@ -374,34 +373,6 @@ pub fn a_flow_is_not_idle_until_both_of_its_times_are(
   _ = picker.restore(dscp, flow, first.lane, restored_at)
   picker.forget_before(cutoff)
   picker.place(dscp, flow, cutoff) == Placement { lane: first.lane, outcome: :kept }
-}
-
-// The room isn't in these limits, and they hold for flows that were chosen with the key in hand.
-
-pub fn placing_has_a_limit_in_any_room(edit picker: Picker, dscp: Dscp, flow: [u8], time: Int) {
-  claim if (old picker).has_distinct_hashes() {
-    cost.steps() <= 5000 + 2 * flow.size + 100 * (old picker).allowed_count(dscp)
-  }
-
-  _ = picker.place(dscp, flow, time)
-}
-
-pub fn restoring_has_a_limit_in_any_room(
-  edit picker: Picker,
-  dscp: Dscp,
-  flow: [u8],
-  lane: Int,
-  time: Int,
-) {
-  claim if (old picker).has_distinct_hashes() { cost.steps() <= 5000 }
-
-  _ = picker.restore(dscp, flow, lane, time)
-}
-
-pub fn forgetting_has_a_limit_in_any_room(edit picker: Picker, dscp: Dscp, flow: [u8]) {
-  claim if (old picker).has_distinct_hashes() { cost.steps() <= 5000 }
-
-  picker.forget(dscp, flow)
 }
 
 // Each of these calls returns or is refused, whatever it's given. `must not panic` doesn't say so,

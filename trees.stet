@@ -6,8 +6,6 @@
 // they share takes three times as many tries. So that it takes nine times as many, a slot is
 // offered two hashes, and goes where the walk is shorter.
 
-import cost
-
 // With three children, a node takes 32 bytes, which is half a cache line.
 const fan_out = 3
 
@@ -128,7 +126,7 @@ internal spec fn Trees.is_under(self, slot: Int, hashes: [u64; 2]) -> Bool {
   @is_linked(slot) and (@hash(slot) == hashes[0] or @hash(slot) == hashes[1])
 }
 
-internal spec fn Trees.has_distinct_hashes(self) -> Bool {
+spec fn Trees.has_distinct_hashes(self) -> Bool {
   every later in 0..@nodes.size {
     every slot in 0..later {
       if @is_linked(slot) and @is_linked(later) { @hash(slot) != @hash(later) }
@@ -224,6 +222,8 @@ proof fn Trees.step_keeps_course(self, walk: Walk, hash: u64, depth: Int) {
 // Returns a slot that passes the test, and tries every one that's under either hash before it gives
 // up. The two walks take turns, so that the processor can wait for the memory of both at once.
 internal fn Trees.find(self, hashes: [u64; 2], passes: fn(Size) -> Bool) -> Size? {
+  claim if @has_distinct_hashes() { Trees.step.calls.size <= 2 * 42 }
+
   var first = @start(hashes[0]), second = @start(hashes[1])
   spec var depth = 0
   while first.slot < @nodes.size or second.slot < @nodes.size {
@@ -238,7 +238,7 @@ internal fn Trees.find(self, hashes: [u64; 2], passes: fn(Size) -> Bool) -> Size
 
     invariant if @has_distinct_hashes() {
       depth <= 41 + Int(@is_empty(first.slot) and @is_empty(second.slot))
-        and cost.steps() <= 20 * (depth + 1)
+        and Trees.step.calls.size <= 2 * depth
     }
 
     decreases @shape.height - depth
@@ -267,14 +267,14 @@ internal fn Trees.link(edit self, slot: Size, hashes: [u64; 2]) {
   proved require not @is_linked(slot)
 
   claim @is_under(slot, hashes) and @matches_except_at(old self, slot)
-  claim if (old self).has_distinct_hashes() { cost.steps() <= 100 }
+  claim if (old self).has_distinct_hashes() { Trees.step.calls.size <= 2 * 42 }
 
   var first = @start(hashes[0]), second = @start(hashes[1])
   spec var depth = 0
   while first.slot < @nodes.size and second.slot < @nodes.size {
     invariant @is_walk(first, hashes[0], depth) and @is_walk(second, hashes[1], depth)
     invariant if @has_distinct_hashes() {
-      depth <= 41 + Int(@is_empty(first.slot)) and cost.steps() <= depth + 10
+      depth <= 41 + Int(@is_empty(first.slot)) and Trees.step.calls.size <= 2 * depth
     }
 
     decreases @shape.height - depth
@@ -327,7 +327,7 @@ internal fn Trees.unlink(edit self, slot: Size) {
   proved require @is_linked(slot)
 
   claim not @is_linked(slot) and @matches_except_at(old self, slot)
-  claim if (old self).has_distinct_hashes() { cost.steps() <= 1000 }
+  claim if (old self).has_distinct_hashes() { Trees.step.calls.size <= 2 * 42 }
 
   leaf = @leaf_below(slot)
   @unlink_leaf(leaf)
@@ -344,11 +344,12 @@ fn Trees.leaf_below(self, slot: Size) -> Size {
   proved require @is_linked(slot)
 
   claim @is_leaf(result) and @is_on_way(slot, @hash(result))
-  claim if @has_distinct_hashes() { cost.steps() <= 400 }
+  claim if @has_distinct_hashes() { result == slot or @depth(result) < 42 }
 
   var leaf = slot
   while @nodes[leaf].children.min() is some(child) and child < @nodes.size {
     invariant @depth(slot) <= @depth(leaf) and @is_on_way(slot, @hash(leaf))
+    invariant if @has_distinct_hashes() { leaf == slot or @depth(leaf) < 42 }
     decreases @shape.height - @depth(leaf)
 
     proof @stays_shallow(leaf, child)
@@ -363,12 +364,13 @@ fn Trees.edge_to(self, slot: Size) -> Edge {
   proved require @is_linked(slot)
 
   claim @leads_to(@hash(slot), @depth(slot), result) and @target(result) == slot
-  claim if @has_distinct_hashes() { cost.steps() <= 100 }
+  claim if @has_distinct_hashes() { Trees.step.calls.size <= 42 }
 
   var walk = @start(@nodes[slot].hash)
   spec var depth = 0
   while walk.slot != slot {
     invariant @is_walk(walk, @hash(slot), depth) and @is_ahead(slot, walk)
+    invariant if @has_distinct_hashes() { depth <= 41 and Trees.step.calls.size <= depth }
     decreases @depth(slot) - depth
 
     proof @step_keeps_course(walk, @hash(slot), depth)
@@ -385,8 +387,8 @@ fn Trees.unlink_leaf(edit self, leaf: Size) {
 
   claim @shape.depths == (old @shape.depths).with_item_at(leaf, -1)
   claim @roots.size == old @roots.size
-  claim if (old self).has_distinct_hashes() { cost.steps() <= 200 }
   claim every slot in 0..@nodes.size { @hash(slot) == (old self).hash(slot) }
+  claim if (old self).has_distinct_hashes() { Trees.step.calls.size <= 42 }
 
   edge = @edge_to(leaf)
   proof @has_one_edge(leaf, edge)
@@ -408,7 +410,7 @@ fn Trees.give_place(edit self, slot: Size, heir: Size) {
   claim @shape.depths
     == (old @shape.depths).with_item_at(heir, (old self).depth(slot)).with_item_at(slot, -1)
   claim every each in 0..@nodes.size { @hash(each) == (old self).hash(each) }
-  claim if (old self).has_distinct_hashes() { cost.steps() <= 200 }
+  claim if (old self).has_distinct_hashes() { Trees.step.calls.size <= 42 }
 
   // The heir is above just the slots that this one is, and below the same ones.
   prove every other in 0..@nodes.size {
