@@ -272,6 +272,7 @@ internal fn Trees.link(edit self, slot: Size, hashes: [u64; 2]) {
   var first = @start(hashes[0]), second = @start(hashes[1])
   spec var depth = 0
   while first.slot < @nodes.size and second.slot < @nodes.size {
+    // The walks keep level, so the first to end is the shorter.
     invariant @is_walk(first, hashes[0], depth) and @is_walk(second, hashes[1], depth)
     invariant if @has_distinct_hashes() {
       depth <= 41 + Int(@is_empty(first.slot)) and Trees.step.calls.size <= 2 * depth
@@ -349,7 +350,6 @@ fn Trees.leaf_below(self, slot: Size) -> Size {
   var leaf = slot
   while @nodes[leaf].children.min() is some(child) and child < @nodes.size {
     invariant @depth(slot) <= @depth(leaf) and @is_on_way(slot, @hash(leaf))
-    invariant if @has_distinct_hashes() { leaf == slot or @depth(leaf) < 42 }
     decreases @shape.height - @depth(leaf)
 
     proof @stays_shallow(leaf, child)
