@@ -2,12 +2,13 @@
 ## Open questions
 - Is it enough that a sender's cost rises ninefold for each step? Rule 16 has no limit on its
   packets, but in a room far larger than the processor's cache, a patient one can pass four times,
-  and README.md says when. Stopping that would take indexing the room afresh, which would let a
-  sender stall one call for a time that grows with the room. Rule 13 forbids that, and is kept.
+  and README.md says when. Indexing the room afresh would stop that, but would let a sender stall
+  one call for a time that grows with the room, which rule 13 forbids. A third tree for each flow
+  would put it out of reach, but makes filling a large room over a third slower.
 - Does "ordinary use may take a fifth more time" hold for each call by itself? It's read as the
   whole of a flow's life. Each call on one flow meets it, and so does a sweep that forgets a few.
-  But a sweep that forgets most of the room takes up to twice as long as it did with the earlier
-  index, and making a large port up to 1.5 times.
+  But one that forgets half the room or more takes up to twice as long as it did with the earlier
+  index, and making a large port about 1.5 times.
 
 ## What must always hold
 1. A flow is only ever sent to a lane that its class allows and that is up, even if it was restored

@@ -156,7 +156,7 @@ Restoring a flow takes 100 to 200 ns less than placing it as new, since no lane 
 Three calls go through the whole room. With room for a million, `forget_before` and `forget_lane` take from 6 ms, if they forget nothing, to 50 ms, if they forget everything. `set_key` takes about 150 ms if that room is full, since it indexes the flows under the new key, so that knowing the old one doesn't help anyone to slow the port down.
 
 ### What a sender can still do
-The firmware needn't watch for crafted flows, and no sender can make a call go through the room. A search for a flow takes two walks side by side, and each passes at most 42 flows, unless two flows share a whole 64-bit keyed hash. So at worst, placing, restoring or forgetting one flow takes about 10 µs, even for flows that were crafted with the key. Choosing a lane, if the flow needs one, adds the time that's given below.
+The firmware needn't watch for crafted flows, and no sender can make a call go through the room. A search for a flow takes two walks side by side, and each passes at most 42 flows, unless two flows share a whole 64-bit keyed hash. So at worst, placing, restoring or forgetting one flow takes about 10 µs. Choosing a lane, if the flow needs one, adds the time that's given below.
 
 A sender can still fill the room, so that later flows are unremembered, and it can tell by timing whether a flow is remembered. It can also keep its slowest flows, to lengthen its own walks from the usual one or two, but each further step takes it about nine times as many exactly timed packets. After 100 million, its flows took as long as ordinary ones with room for 4,096. This is how long it takes to place flows with long walks, as a multiple of the ordinary time, in calls that run back to back:
 
