@@ -1,19 +1,17 @@
 import random
 import siphash
+import ./tests/helpers {
+  IpVersion, all_lanes, all_with, best_effort, call, calls, describe, eight_flows, key_a, key_b,
+  numbered_flows, pick_each, place_each, voice, voice_port,
+}
 
-const voice: Dscp = 46
-const best_effort: Dscp = 0
-
-fn test_key() -> Key { Key.new(List.filled_by(16, i => u8(i))) }
-
-fn other_key() -> Key { Key.new(List.filled_by(16, i => u8(16 + i))) }
-
+// The ports that this is asked of have four lanes.
 fn Picker.usable_lanes(self, dscp: Dscp) -> List<Int> {
-  List.filled_by(@up.size, lane => lane).filter(lane => @is_usable(dscp, lane))
+  all_lanes(4).filter(lane => @is_usable(dscp, lane))
 }
 
 test "a class may use only the lanes that it was last given" {
-  var picker = Picker.new(test_key(), 4)
+  var picker = Picker.new(Key.new(key_a), 4)
   expect picker.usable_lanes(voice).is_empty()
   picker.set_allowed(voice, [3, 0, 3])
   expect picker.usable_lanes(voice) == [0, 3]
@@ -23,8 +21,7 @@ test "a class may use only the lanes that it was last given" {
 }
 
 test "a lane goes down and comes back for every class, however often it's told to" {
-  var picker = Picker.new(test_key(), 4)
-  picker.set_allowed(voice, [0, 1])
+  var picker = voice_port(lane_count: 4, lanes: [0, 1])
   picker.take_down(1)
   picker.take_down(1)
   picker.set_allowed(best_effort, [1, 2])
@@ -36,8 +33,7 @@ test "a lane goes down and comes back for every class, however often it's told t
 }
 
 test "a lane that the port doesn't have is refused, and nothing changes" {
-  var picker = Picker.new(test_key(), 4)
-  picker.set_allowed(voice, [0])
+  var picker = voice_port(lane_count: 4, lanes: [0])
   lane = each(-1, 4, Int.min_value(), Int.max_value())
   expect picker.set_allowed(voice, [1, lane]) fails NoSuchLane { lane: named } and named == lane
   expect picker.take_down(lane) fails NoSuchLane { lane: named } and named == lane
@@ -51,41 +47,26 @@ test "a lane that the port doesn't have is refused, and nothing changes" {
 }
 
 test "a list with several unknown lanes is refused for the first of them" {
-  var picker = Picker.new(test_key(), 4)
+  var picker = Picker.new(Key.new(key_a), 4)
   expect picker.set_allowed(voice, [1, 7, -1, 9, 2]) fails NoSuchLane { lane: 7 }
 }
 
 expect "{NoSuchLane { lane: 8 }}" == "the port has no lane 8"
 expect Dscp.of(63) == 63 and Dscp.of(64) is none and Dscp.of(-1) is none
 
-fn all_lanes(count: Size) -> List<Int> { List.filled_by(count, lane => lane) }
-
-fn voice_picker(lane_count: Size, lanes: [Int]) -> Picker {
-  var picker = Picker.new(test_key(), lane_count)
-  picker.set_allowed(voice, lanes)
-  picker
-}
-
-fn Picker.pick_each(self, flows: [List<u8>]) -> List<Int> {
-  flows.map(flow => @pick(voice, flow) else panic("voice has a usable lane"))
-}
-
-fn Picker.pick_numbered(self, count: Size) -> List<Int> {
-  @pick_each(List.filled_by(count, i => "flow {i}".into_bytes()))
-}
-
 // The expected lanes came from a separate implementation, in Python.
 test "flows get the same lanes in every release" {
-  expect voice_picker(8, all_lanes(8)).pick_numbered(12) == [1, 1, 5, 7, 4, 5, 3, 1, 2, 0, 2, 5]
-  expect voice_picker(8, [6, 1, 4]).pick_numbered(12) == [1, 1, 4, 1, 4, 1, 4, 1, 4, 1, 4, 4]
+  expect pick_each(voice_port(), numbered_flows(12)) == [1, 1, 5, 7, 4, 5, 3, 1, 2, 0, 2, 5]
+  expect pick_each(voice_port(lanes: [6, 1, 4]), numbered_flows(12))
+    == [1, 1, 4, 1, 4, 1, 4, 1, 4, 1, 4, 4]
 
-  wide = voice_picker(1000, all_lanes(1000))
+  wide = voice_port(lane_count: 1000)
   expect wide.pick(voice, []) == 450
   expect wide.pick(voice, List.filled(1500, u8(0xff))) == 520
 }
 
 test "a class whose lanes are all down gets none, though other lanes are up" {
-  var picker = voice_picker(4, [1, 2])
+  var picker = voice_port(lane_count: 4, lanes: [1, 2])
   picker.set_allowed(best_effort, all_lanes(4))
   picker.take_down(1)
   expect picker.pick(voice, "call") == 2
@@ -95,9 +76,9 @@ test "a class whose lanes are all down gets none, though other lanes are up" {
 }
 
 test "a class that was given no lanes gets none" {
-  expect voice_picker(4, all_lanes(4)).pick(63, "call") is none
-  expect voice_picker(4, []).pick(voice, "call") is none
-  expect voice_picker(0, []).pick(voice, "call") is none
+  expect voice_port(lane_count: 4).pick(63, "call") is none
+  expect voice_port(lane_count: 4, lanes: []).pick(voice, "call") is none
+  expect voice_port(lane_count: 0, lanes: []).pick(voice, "call") is none
 }
 
 // There are few lanes, classes, flows and times, so that steps often name the same ones.
@@ -298,16 +279,18 @@ test "it agrees with a plain model through a long, busy run" {
 }
 
 test "a lane's flows move when it goes down, and only those, and then they come back" {
-  var picker = voice_picker(8, all_lanes(8))
+  var picker = voice_port()
   lane = each(0..8)
-  before = picker.pick_numbered(200)
+  before = pick_each(picker, numbered_flows(200))
   expect before.has(lane)
 
   picker.take_down(lane)
-  for i, now in picker.pick_numbered(200) { expect (now != before[i]) == (before[i] == lane) }
+  for i, now in pick_each(picker, numbered_flows(200)) {
+    expect (now != before[i]) == (before[i] == lane)
+  }
 
   picker.bring_up(lane)
-  expect picker.pick_numbered(200) == before
+  expect pick_each(picker, numbered_flows(200)) == before
 }
 
 // Each lane's count has to be within four standard deviations of an equal share. The inputs are
@@ -324,63 +307,36 @@ fn expect_even(placed: [Int], lanes: [Int]) {
 
 test "flows spread evenly, however the lanes are numbered" {
   lanes: List<Int> = each([0, 1], [0, 1, 2], [0, 1, 2, 3, 4, 5, 6, 7], [1, 2, 4, 64, 99])
-  expect_even(voice_picker(100, lanes).pick_numbered(8000), lanes)
+  expect_even(pick_each(voice_port(lane_count: 100, lanes), numbered_flows(8000)), lanes)
 }
 
 // Returns the flows that a picker puts on one lane.
-fn Picker.flows_on(self, lane: Int) -> List<Text> {
-  List.filled_by(16_000, i => "flow {i}").filter(flow => @pick(voice, flow) == lane)
+fn Picker.flows_on(self, lane: Int) -> List<List<u8>> {
+  numbered_flows(16_000).filter(flow => @pick(voice, flow) == lane)
 }
 
 test "a lane's flows spread evenly over the others when it goes down" {
-  var picker = voice_picker(8, all_lanes(8))
+  var picker = voice_port()
   flows = picker.flows_on(3)
   picker.take_down(3)
   expect_even(flows.filter_map(flow => picker.pick(voice, flow)), [0, 1, 2, 4, 5, 6, 7])
 }
 
 test "flows that were aimed at one lane spread evenly if one bit of the key differs" {
-  crafted = voice_picker(8, all_lanes(8)).flows_on(0)
+  crafted = voice_port().flows_on(0)
 
-  var bytes = List.filled_by(16, i => u8(i))
-  bytes[each(0..16)] ^= 0x80
-  var picker = Picker.new(Key.new(bytes), 8)
-  picker.set_allowed(voice, all_lanes(8))
+  var key = copy key_a
+  key[each(0..16)] ^= 0x80
+  picker = voice_port(key: key)
   expect_even(crafted.filter_map(flow => picker.pick(voice, flow)), all_lanes(8))
-}
-
-type IpVersion = v4 | v6
-
-// Packs the addresses, the protocol and the ports of a UDP flow, in 13 or 37 bytes.
-fn five_tuple(version: IpVersion, source_port: Int) -> List<u8> {
-  var flow: List<u8> = match version {
-    :v4 => [192, 0, 2, 1, 198, 51, 100, 7]
-    :v6 => concat([ipv6_address(1), ipv6_address(2)])
-  }
-
-  flow.push(17)
-  flow.put_be16(u16(source_port))
-  flow.put_be16(5004)
-  flow
-}
-
-// Returns 2001:db8::host.
-fn ipv6_address(host: u8) -> List<u8> {
-  [0x20, 1, 0x0d, 0xb8, 0, 0, 0, 0, 0, 0, 0, 0, 0, 0, 0, host]
-}
-
-fn calls_between_two_hosts(version: IpVersion, count: Size) -> List<List<u8>> {
-  List.filled_by(count, i => five_tuple(version, 40_000 + i))
 }
 
 // The expected lanes came from a separate implementation, in Python.
 test "5-tuples get the same lanes in every release" {
-  picker = voice_picker(8, all_lanes(8))
-  expect picker.pick_each(calls_between_two_hosts(:v4, 12)) == [6, 4, 6, 3, 2, 1, 6, 2, 3, 3, 5, 6]
-  expect picker.pick_each(calls_between_two_hosts(:v6, 12)) == [7, 7, 6, 2, 2, 6, 3, 2, 1, 2, 0, 6]
+  picker = voice_port()
+  expect pick_each(picker, calls(40_000, 12, :v4)) == [6, 4, 6, 3, 2, 1, 6, 2, 3, 3, 5, 6]
+  expect pick_each(picker, calls(40_000, 12, :v6)) == [7, 7, 6, 2, 2, 6, 3, 2, 1, 2, 0, 6]
 }
-
-fn eight_flows() -> List<List<u8>> { calls_between_two_hosts(:v4, 8) }
 
 fn refusal(key_bytes: [u8]) -> Text? {
   _ = Key.new(key_bytes) catch e { return "{e}" }
@@ -398,9 +354,7 @@ test "a blank key is refused, and its size is checked first" {
 fn lanes_under_nearly_blank_key(fill: u8, at: Size, odd_byte: u8) -> List<Int> {
   var bytes = [fill; 16]
   bytes[at] = odd_byte
-  var picker = Picker.new(Key.new(bytes), 8)
-  picker.set_allowed(voice, all_lanes(8))
-  picker.pick_each(eight_flows())
+  pick_each(voice_port(key: bytes), eight_flows())
 }
 
 test "keys that are one byte away from blank give the lanes that they always did" {
@@ -410,98 +364,99 @@ test "keys that are one byte away from blank give the lanes that they always did
 }
 
 test "5-tuples that differ only in their source port spread evenly" {
-  flows = calls_between_two_hosts(each(IpVersion.all), 8000)
-  expect_even(voice_picker(8, all_lanes(8)).pick_each(flows), all_lanes(8))
+  flows = calls(40_000, 8000, each(IpVersion.all))
+  expect_even(pick_each(voice_port(), flows), all_lanes(8))
 }
 
 test "5-tuples that differ in just one byte spread evenly, whichever byte it is" {
-  base = five_tuple(each(IpVersion.all), 40_000)
+  base = call(40_000, each(IpVersion.all))
   at = each(0..base.size)
   var flows = List.filled(256, base)
   for value in 0..256 { flows[value][at] = u8(value) }
-  expect_even(voice_picker(2, all_lanes(2)).pick_each(flows), all_lanes(2))
+  expect_even(pick_each(voice_port(lane_count: 2), flows), all_lanes(2))
 }
 
 test "a new key moves flows, and leaves a downed lane down and each class's lanes as they were" {
-  var picker = voice_picker(8, [5, 6, 7])
+  var picker = voice_port(lanes: [5, 6, 7])
   picker.take_down(6)
-  expect picker.pick_each(eight_flows()) == [7, 5, 5, 5, 7, 5, 5, 7]
+  expect pick_each(picker, eight_flows()) == [7, 5, 5, 5, 7, 5, 5, 7]
 
-  picker.set_key(other_key())
+  picker.set_key(Key.new(key_b))
   expect not picker.is_up(6)
   expect eight_flows().all(flow => picker.pick(best_effort, flow) is none)
-  expect picker.pick_each(eight_flows()) == [7, 7, 5, 5, 7, 5, 7, 5]
+  expect pick_each(picker, eight_flows()) == [7, 7, 5, 5, 7, 5, 7, 5]
 
   picker.bring_up(6)
-  expect picker.pick_each(eight_flows()) == [7, 7, 6, 5, 6, 5, 6, 5]
+  expect pick_each(picker, eight_flows()) == [7, 7, 6, 5, 6, 5, 6, 5]
 }
 
 test "a port's answers follow its own latest key, and not another port's" {
-  key = test_key()
+  key = Key.new(key_a)
   var first = Picker.new(key, 8), second = Picker.new(key, 8)
   first.set_allowed(voice, all_lanes(8))
   second.set_allowed(voice, all_lanes(8))
   original: List<Int> = [6, 4, 6, 3, 2, 1, 6, 2]
-  expect first.pick_each(eight_flows()) == original and second.pick_each(eight_flows()) == original
+  expect pick_each(first, eight_flows()) == original
+    and pick_each(second, eight_flows()) == original
 
   first.set_key(key)
-  expect first.pick_each(eight_flows()) == original
+  expect pick_each(first, eight_flows()) == original
 
-  first.set_key(other_key())
-  expect first.pick_each(eight_flows()) == [2, 4, 6, 5, 2, 1, 1, 3]
-  expect second.pick_each(eight_flows()) == original
+  first.set_key(Key.new(key_b))
+  expect pick_each(first, eight_flows()) == [2, 4, 6, 5, 2, 1, 1, 3]
+  expect pick_each(second, eight_flows()) == original
 
   first.set_key(key)
-  expect first.pick_each(eight_flows()) == original
+  expect pick_each(first, eight_flows()) == original
 }
 
 test "a new key scatters the flows that were collected for one lane" {
-  var picker = voice_picker(8, all_lanes(8))
-  flows = List.filled_by(65_536, source_port => five_tuple(:v4, source_port))
+  var picker = voice_port()
+  flows = calls(0, 65_536)
   aimed = flows.filter(flow => picker.pick(voice, flow) == 3)
   expect aimed.size == 8293
 
-  picker.set_key(other_key())
-  placed = picker.pick_each(aimed)
+  picker.set_key(Key.new(key_b))
+  placed = pick_each(picker, aimed)
   counts = all_lanes(8).map(lane => placed.count(each => each == lane))
   expect counts == [1004, 1012, 1063, 1050, 1061, 1072, 1006, 1025]
 }
 
 test "a port with no lanes takes a new key, and still has no lane" {
-  var picker = voice_picker(0, [])
-  picker.set_key(other_key())
+  var picker = voice_port(lane_count: 0, lanes: [])
+  picker.set_key(Key.new(key_b))
   expect not picker.has_lane(0)
   expect eight_flows().all(flow => picker.pick(voice, flow) is none)
 }
 
 test "a draining lane is passed over until one stop, however often it was started" {
-  var picker = voice_picker(8, all_lanes(8))
+  var picker = voice_port()
   picker.start_draining(6)
   picker.start_draining(6)
   expect picker.is_draining(6) and picker.is_usable(voice, 6)
-  expect picker.pick_each(eight_flows()) == [0, 4, 4, 3, 2, 1, 3, 2]
+  expect pick_each(picker, eight_flows()) == [0, 4, 4, 3, 2, 1, 3, 2]
 
   picker.stop_draining(6)
   picker.stop_draining(5)
   expect not picker.is_draining(6) and not picker.is_draining(5)
-  expect picker.pick_each(eight_flows()) == [6, 4, 6, 3, 2, 1, 6, 2]
+  expect pick_each(picker, eight_flows()) == [6, 4, 6, 3, 2, 1, 6, 2]
 }
 
 test "a class whose usable lanes are all draining chooses as if none were" {
-  var picker = voice_picker(8, [5, 6, 7])
+  var picker = voice_port(lanes: [5, 6, 7])
   picker.start_draining(5)
   picker.start_draining(6)
-  expect picker.pick_each(eight_flows()) == [7, 7, 7, 7, 7, 7, 7, 7]
+  expect pick_each(picker, eight_flows()) == [7, 7, 7, 7, 7, 7, 7, 7]
   picker.take_down(7)
-  expect picker.pick_each(eight_flows()) == [6, 5, 6, 5, 6, 6, 6, 5]
+  expect pick_each(picker, eight_flows()) == [6, 5, 6, 5, 6, 6, 6, 5]
 }
 
 test "a drain outlasts a flap and a new key, and doesn't bring a lane up" {
-  var picker = voice_picker(8, all_lanes(8))
+  var picker = voice_port()
   picker.start_draining(6)
   picker.take_down(6)
   picker.bring_up(6)
-  picker.set_key(other_key())
+  picker.set_key(Key.new(key_b))
   expect picker.is_draining(6) and picker.is_up(6)
 
   picker.take_down(7)
@@ -510,62 +465,40 @@ test "a drain outlasts a flap and a new key, and doesn't bring a lane up" {
   expect not picker.is_up(7)
 }
 
-fn port_with_room(room: Size) -> Picker {
-  var picker = Picker.new(test_key(), 8, room)
-  picker.set_allowed(voice, all_lanes(8))
-  picker
-}
-
-fn call(source_port: Int) -> List<u8> { five_tuple(:v4, source_port) }
-
-// Places flows at time 0, and describes the answers as in "new 6, kept 4".
-fn Picker.place_each(edit self, flows: [List<u8>]) -> Text {
-  flows.map(flow => describe(@place(voice, flow, 0))).join(", ")
-}
-
-fn describe(answer: Placement?) -> Text {
-  if answer is some(placement) { "{placement.outcome.name} {placement.lane}" } else { "no lane" }
-}
-
-fn all_with(outcome: Outcome, lanes: [Int]) -> Text {
-  lanes.map(lane => describe(Placement { lane, outcome })).join(", ")
-}
-
 test "a placed flow moves once when its lane goes down, and doesn't move back" {
-  var picker = port_with_room(16)
-  expect picker.place_each(eight_flows()) == all_with(:new, [6, 4, 6, 3, 2, 1, 6, 2])
+  var picker = voice_port(room: 16)
+  expect place_each(edit picker, eight_flows()) == all_with(:new, [6, 4, 6, 3, 2, 1, 6, 2])
   picker.take_down(6)
   picker.bring_up(6)
-  expect picker.place_each(eight_flows()) == all_with(:kept, [6, 4, 6, 3, 2, 1, 6, 2])
+  expect place_each(edit picker, eight_flows()) == all_with(:kept, [6, 4, 6, 3, 2, 1, 6, 2])
 
   picker.take_down(6)
   expect picker.flow_count_on(6) == 3
-  expect picker.place_each(eight_flows())
+  expect place_each(edit picker, eight_flows())
     == "moved 0, kept 4, moved 4, kept 3, kept 2, kept 1, moved 3, kept 2"
 
   picker.bring_up(6)
-  expect picker.place_each(eight_flows()) == all_with(:kept, [0, 4, 4, 3, 2, 1, 3, 2])
-  expect picker.pick_each(eight_flows()) == [6, 4, 6, 3, 2, 1, 6, 2]
+  expect place_each(edit picker, eight_flows()) == all_with(:kept, [0, 4, 4, 3, 2, 1, 3, 2])
+  expect pick_each(picker, eight_flows()) == [6, 4, 6, 3, 2, 1, 6, 2]
   expect picker.flow_count_on(6) == 0 and picker.flow_count_on(4) == 2
 }
 
 test "a flow leaves a forbidden lane, and is still remembered while its class has none" {
-  var picker = port_with_room(16)
-  picker.set_allowed(voice, [5, 6, 7])
+  var picker = voice_port(lanes: [5, 6, 7], room: 16)
   picker.start_draining(5)
   picker.start_draining(6)
-  expect picker.pick_each(eight_flows()) == [7, 7, 7, 7, 7, 7, 7, 7]
+  expect pick_each(picker, eight_flows()) == [7, 7, 7, 7, 7, 7, 7, 7]
   picker.take_down(7)
-  expect picker.place_each(eight_flows()) == all_with(:new, [6, 5, 6, 5, 6, 6, 6, 5])
+  expect place_each(edit picker, eight_flows()) == all_with(:new, [6, 5, 6, 5, 6, 6, 6, 5])
 
   picker.start_draining(7)
   picker.stop_draining(7)
   expect not picker.is_up(7)
   picker.bring_up(7)
-  expect picker.place_each(eight_flows()) == all_with(:kept, [6, 5, 6, 5, 6, 6, 6, 5])
+  expect place_each(edit picker, eight_flows()) == all_with(:kept, [6, 5, 6, 5, 6, 6, 6, 5])
 
   picker.set_allowed(voice, [6, 7])
-  expect picker.place_each(eight_flows())
+  expect place_each(edit picker, eight_flows())
     == "kept 6, moved 7, kept 6, moved 7, kept 6, kept 6, kept 6, moved 7"
 
   picker.set_allowed(voice, [])
@@ -573,25 +506,26 @@ test "a flow leaves a forbidden lane, and is still remembered while its class ha
   expect picker.flow_count() == 8
 
   picker.set_allowed(voice, [5, 6, 7])
-  expect picker.place_each(eight_flows()) == all_with(:kept, [6, 7, 6, 7, 6, 6, 6, 7])
+  expect place_each(edit picker, eight_flows()) == all_with(:kept, [6, 7, 6, 7, 6, 6, 6, 7])
 }
 
 test "a port that's made without room remembers nothing" {
-  var picker = voice_picker(8, all_lanes(8))
-  expect picker.place_each(List.filled(3, call(40_000))) == all_with(:unremembered, [6, 6, 6])
+  var picker = Picker.new(Key.new(key_a), lane_count: 8)
+  picker.set_allowed(voice, all_lanes(8))
+  expect place_each(edit picker, List.filled(3, call(40_000))) == all_with(:unremembered, [6, 6, 6])
   expect picker.flow_count() == 0
 }
 
 test "flows are told apart by class and size, and are remembered up to 40 bytes" {
-  var picker = port_with_room(16)
+  var picker = voice_port(room: 16)
   picker.set_allowed(best_effort, [0, 1])
   expect describe(picker.place(voice, call(40_000), 0)) == "new 6"
   expect describe(picker.place(best_effort, call(40_000), 0)) == "new 0"
   expect describe(picker.place(voice, call(40_000), 0)) == "kept 6"
 
   zeros = [0, 1, 40, 41].map(size => List.filled(size, u8(0)))
-  expect picker.place_each(zeros) == "new 3, new 1, new 6, unremembered 5"
-  expect picker.place_each(zeros) == "kept 3, kept 1, kept 6, unremembered 5"
+  expect place_each(edit picker, zeros) == "new 3, new 1, new 6, unremembered 5"
+  expect place_each(edit picker, zeros) == "kept 3, kept 1, kept 6, unremembered 5"
   expect picker.flow_count() == 5
 }
 
@@ -606,8 +540,8 @@ fn Picker.tally(edit self, flows: [List<u8>]) -> Map<Outcome, Int> {
 }
 
 test "a full port's flows move at most once when a lane goes out and comes back" {
-  var picker = port_with_room(65_536)
-  flows = List.filled_by(65_536, source_port => call(source_port))
+  var picker = voice_port(room: 65_536)
+  flows = calls(0, 65_536)
   expect picker.tally(flows) == Map.of_pairs([(Outcome.new, 65_536)])
   expect picker.flow_count_on(3) == 8293
 
@@ -620,17 +554,13 @@ test "a full port's flows move at most once when a lane goes out and comes back"
   expect counts == [9438, 9392, 9254, 0, 9241, 9506, 9320, 9385]
 }
 
-fn calls(first_port: Int, count: Size) -> List<List<u8>> {
-  List.filled_by(count, i => call(first_port + i))
-}
-
 test "a draining lane keeps its flows, gets no new ones, and empties as they're forgotten" {
-  var picker = port_with_room(16)
-  _ = picker.place_each(eight_flows())
+  var picker = voice_port(room: 16)
+  _ = place_each(edit picker, eight_flows())
   picker.start_draining(6)
-  expect picker.place_each(eight_flows()) == all_with(:kept, [6, 4, 6, 3, 2, 1, 6, 2])
-  expect picker.pick_each(eight_flows()) == [0, 4, 4, 3, 2, 1, 3, 2]
-  expect picker.place_each(calls(40_008, 8)) == all_with(:new, [3, 3, 5, 1, 1, 1, 1, 0])
+  expect place_each(edit picker, eight_flows()) == all_with(:kept, [6, 4, 6, 3, 2, 1, 6, 2])
+  expect pick_each(picker, eight_flows()) == [0, 4, 4, 3, 2, 1, 3, 2]
+  expect place_each(edit picker, calls(40_008, 8)) == all_with(:new, [3, 3, 5, 1, 1, 1, 1, 0])
 
   picker.take_down(6)
   picker.bring_up(6)
@@ -638,25 +568,25 @@ test "a draining lane keeps its flows, gets no new ones, and empties as they're 
 
   for source_port in [40_000, 40_002, 40_006] { expect picker.forget(voice, call(source_port)) }
   expect picker.flow_count_on(6) == 0 and picker.flow_count() == 13
-  expect picker.place_each([call(40_000)]) == "new 0"
+  expect place_each(edit picker, [call(40_000)]) == "new 0"
 
   expect picker.start_draining(8) fails NoSuchLane { lane: 8 }
   expect picker.forget_lane(8) fails NoSuchLane { lane: 8 }
 }
 
 test "a full port pushes no flow out, and has room again once one is forgotten" {
-  var picker = port_with_room(3)
-  expect picker.place_each(calls(40_000, 4)) == "new 6, new 4, new 6, unremembered 3"
+  var picker = voice_port(room: 3)
+  expect place_each(edit picker, calls(40_000, 4)) == "new 6, new 4, new 6, unremembered 3"
   picker.take_down(6)
-  expect picker.place_each(calls(40_000, 4)) == "moved 0, kept 4, moved 4, unremembered 3"
+  expect place_each(edit picker, calls(40_000, 4)) == "moved 0, kept 4, moved 4, unremembered 3"
 
   expect picker.forget(voice, call(40_001))
   expect not picker.forget(voice, call(40_001))
-  expect picker.place_each([call(40_003), call(40_001)]) == "new 3, unremembered 4"
+  expect place_each(edit picker, [call(40_003), call(40_001)]) == "new 3, unremembered 4"
 }
 
 test "flows are forgotten by their latest time, and not by their last" {
-  var picker = port_with_room(16)
+  var picker = voice_port(room: 16)
   for (source_port, time) in [(40_000, 10), (40_001, 20), (40_002, 30), (40_001, 5)] {
     _ = picker.place(voice, call(source_port), time)
   }
@@ -668,14 +598,14 @@ test "flows are forgotten by their latest time, and not by their last" {
 }
 
 test "a clock that wraps looks like a late packet, so the flow keeps its larger time" {
-  var picker = port_with_room(16)
+  var picker = voice_port(room: 16)
   for time in [4_294_967_295, 5] { _ = picker.place(voice, call(40_000), time) }
   expect picker.forget_before(1_000_000) == 0
   expect picker.forget_before(4_294_967_296) == 1
 }
 
 test "a time may be any number, and doesn't advance while the class has no lane" {
-  var picker = port_with_room(16)
+  var picker = voice_port(room: 16)
   _ = picker.place(voice, "first", Int.min_value())
   _ = picker.place(voice, "last", Int.max_value())
   picker.set_allowed(voice, [])
@@ -687,42 +617,41 @@ test "a time may be any number, and doesn't advance while the class has no lane"
 }
 
 test "forgetting a flow that's too long doesn't forget the one that it starts with" {
-  var picker = port_with_room(16)
+  var picker = voice_port(room: 16)
   _ = picker.place(voice, [7; 40], 0)
   expect not picker.forget(voice, [7; 41]) and picker.flow_count() == 1
 }
 
 test "a new key moves no remembered flow until its lane's flows are forgotten" {
-  var picker = port_with_room(16)
-  _ = picker.place_each(eight_flows())
-  picker.set_key(other_key())
-  expect picker.place_each(eight_flows()) == all_with(:kept, [6, 4, 6, 3, 2, 1, 6, 2])
+  var picker = voice_port(room: 16)
+  _ = place_each(edit picker, eight_flows())
+  picker.set_key(Key.new(key_b))
+  expect place_each(edit picker, eight_flows()) == all_with(:kept, [6, 4, 6, 3, 2, 1, 6, 2])
 
   expect picker.forget_lane(6) == 3
-  expect picker.place_each(eight_flows())
+  expect place_each(edit picker, eight_flows())
     == "new 2, kept 4, new 6, kept 3, kept 2, kept 1, new 1, kept 2"
 }
 
 test "restored flows are counted and kept, whichever lanes the key would choose" {
-  var picker = port_with_room(16)
+  var picker = voice_port(room: 16)
   lanes: List<Int> = [0, 4, 4, 3, 2, 1, 3, 2]
   for i, flow in eight_flows() { expect picker.restore(voice, flow, lanes[i], time: 0) }
   expect picker.flow_count() == 8 and picker.flow_count_on(4) == 2 and picker.flow_count_on(6) == 0
-  expect picker.place_each(eight_flows()) == all_with(:kept, lanes)
-  expect picker.pick_each(eight_flows()) == [6, 4, 6, 3, 2, 1, 6, 2]
+  expect place_each(edit picker, eight_flows()) == all_with(:kept, lanes)
+  expect pick_each(picker, eight_flows()) == [6, 4, 6, 3, 2, 1, 6, 2]
 }
 
 test "a flow is restored on a draining lane, which goes on draining" {
-  var picker = port_with_room(16)
+  var picker = voice_port(room: 16)
   picker.start_draining(6)
   expect picker.restore(voice, call(40_000), lane: 6, time: 0)
-  expect picker.place_each([call(40_000), call(40_002)]) == "kept 6, new 4"
+  expect place_each(edit picker, [call(40_000), call(40_002)]) == "kept 6, new 4"
   expect picker.flow_count_on(6) == 1 and picker.is_draining(6)
 }
 
 test "flows are restored before the settings are loaded, and judged when they're placed" {
-  var picker = port_with_room(16)
-  picker.set_allowed(voice, [])
+  var picker = voice_port(lanes: [], room: 16)
   picker.take_down(2)
   for (source_port, lane) in [(40_000, 5), (40_001, 7), (40_003, 2)] {
     expect picker.restore(voice, call(source_port), lane, time: 0)
@@ -732,22 +661,24 @@ test "flows are restored before the settings are loaded, and judged when they're
   expect picker.flow_count() == 3
 
   picker.set_allowed(voice, all_lanes(7))
-  expect picker.place_each([call(40_000), call(40_001), call(40_003)]) == "kept 5, moved 4, moved 3"
+  expect place_each(edit picker, [call(40_000), call(40_001), call(40_003)])
+    == "kept 5, moved 4, moved 3"
 }
 
 test "a full port restores no new flow until one is forgotten" {
-  var picker = port_with_room(2)
+  var picker = voice_port(room: 2)
   expect calls(40_000, 3).map(flow => picker.restore(voice, flow, 7, 0)) == [true, true, false]
-  expect picker.place_each([call(40_002)]) == "unremembered 6"
+  expect place_each(edit picker, [call(40_002)]) == "unremembered 6"
   expect picker.restore(voice, call(40_002), lane: 8, time: 0) fails NoSuchLane { lane: 8 }
 
   expect picker.forget(voice, call(40_000))
   expect picker.restore(voice, call(40_002), lane: 7, time: 0)
-  expect picker.place_each([call(40_002)]) == "kept 7"
+  expect place_each(edit picker, [call(40_002)]) == "kept 7"
 }
 
 test "a port that's made without room restores nothing" {
-  var picker = voice_picker(8, all_lanes(8))
+  var picker = Picker.new(Key.new(key_a), lane_count: 8)
+  picker.set_allowed(voice, all_lanes(8))
   expect not picker.restore(voice, call(40_000), lane: 7, time: 0)
 }
 
@@ -757,7 +688,7 @@ fn Picker.refusal_to_restore(edit self, flow: [u8], lane: Int) -> Text? {
 }
 
 test "restoring checks the lane first, and takes flows of up to 40 bytes" {
-  var picker = port_with_room(16)
+  var picker = voice_port(room: 16)
   expect picker.refusal_to_restore(call(40_000), lane: 8) == "the port has no lane 8"
   expect picker.refusal_to_restore(call(40_000), lane: -1) == "the port has no lane -1"
   expect picker.refusal_to_restore([0; 41], lane: 8) == "the port has no lane 8"
@@ -768,19 +699,19 @@ test "restoring checks the lane first, and takes flows of up to 40 bytes" {
 }
 
 test "a restored flow has its time, outlasts a new key, and is forgotten with its lane" {
-  var picker = port_with_room(16)
+  var picker = voice_port(room: 16)
   expect picker.restore(voice, call(40_000), lane: 7, time: 10)
   expect picker.restore(voice, call(40_001), lane: 7, time: 20)
   expect picker.forget_before(20) == 1
 
-  picker.set_key(other_key())
-  expect picker.place_each([call(40_001)]) == "kept 7"
+  picker.set_key(Key.new(key_b))
+  expect place_each(edit picker, [call(40_001)]) == "kept 7"
   expect picker.forget_lane(7) == 1
-  expect picker.place_each([call(40_001)]) == "new 4"
+  expect place_each(edit picker, [call(40_001)]) == "new 4"
 }
 
 test "a flow is restored only in its own class" {
-  var picker = port_with_room(16)
+  var picker = voice_port(room: 16)
   picker.set_allowed(best_effort, [0, 1])
   expect picker.restore(best_effort, call(40_000), lane: 1, time: 0)
   expect describe(picker.place(voice, call(40_000), 0)) == "new 6"
@@ -788,22 +719,22 @@ test "a flow is restored only in its own class" {
 }
 
 test "a flow that's placed before its turn isn't restored on another lane until it's forgotten" {
-  var picker = port_with_room(16)
+  var picker = voice_port(room: 16)
   expect describe(picker.place(voice, call(40_000), 20)) == "new 6"
   if each(false, true) { picker.take_down(6) }
   expect not picker.restore(voice, call(40_000), lane: 0, time: 10)
   expect picker.flow_count_on(0) == 0 and picker.forget_before(20) == 0
 
   picker.bring_up(6)
-  expect picker.place_each([call(40_000)]) == "kept 6"
+  expect place_each(edit picker, [call(40_000)]) == "kept 6"
 
   expect picker.forget(voice, call(40_000))
   expect picker.restore(voice, call(40_000), lane: 0, time: 10)
-  expect picker.place_each([call(40_000)]) == "kept 0"
+  expect place_each(edit picker, [call(40_000)]) == "kept 0"
 }
 
 test "a flow that's restored on its own lane is counted once, and keeps the later time" {
-  var picker = port_with_room(16)
+  var picker = voice_port(room: 16)
   expect describe(picker.place(voice, call(40_000), 20)) == "new 6"
   (time, later) = each((Int.min_value(), 20), (10, 20), (20, 20), (30, 30))
   expect picker.restore(voice, call(40_000), lane: 6, time)
@@ -813,15 +744,15 @@ test "a flow that's restored on its own lane is counted once, and keeps the late
 }
 
 test "a full port keeps the later time of a flow that's restored again" {
-  var picker = port_with_room(1)
+  var picker = voice_port(room: 1)
   expect picker.restore(voice, call(40_000), lane: 7, time: 20)
   expect picker.restore(voice, call(40_000), lane: 7, time: 10)
   expect picker.forget_before(20) == 0
-  expect picker.place_each([call(40_000)]) == "kept 7"
+  expect place_each(edit picker, [call(40_000)]) == "kept 7"
 }
 
 test "a live flow that's restored with a stale time isn't forgotten as idle" {
-  var picker = port_with_room(16)
+  var picker = voice_port(room: 16)
   picker.take_down(6)
   expect describe(picker.place(voice, call(40_000), 100)) == "new 0"
   picker.bring_up(6)
@@ -832,28 +763,28 @@ test "a live flow that's restored with a stale time isn't forgotten as idle" {
 }
 
 test "a full port restores a flow that it remembers on that lane, and no other" {
-  var picker = port_with_room(1)
+  var picker = voice_port(room: 1)
   expect picker.restore(voice, call(40_000), lane: 7, time: 10)
   expect picker.restore(voice, call(40_000), lane: 7, time: 100)
   expect picker.flow_count() == 1 and picker.flow_count_on(7) == 1
   expect not picker.restore(voice, call(40_001), lane: 7, time: 100)
   expect picker.refusal_to_restore(call(40_000), lane: 8) == "the port has no lane 8"
   expect picker.forget_before(100) == 0
-  expect picker.place_each([call(40_000)]) == "kept 7"
+  expect place_each(edit picker, [call(40_000)]) == "kept 7"
 }
 
 test "a flow is restored again on a lane that's down and draining, and moves when it's placed" {
-  var picker = port_with_room(1)
+  var picker = voice_port(room: 1)
   expect picker.restore(voice, call(40_000), lane: 2, time: 10)
   picker.take_down(2)
   picker.start_draining(2)
   expect picker.restore(voice, call(40_000), lane: 2, time: 20)
   expect picker.forget_before(20) == 0
-  expect picker.place_each([call(40_000)]) == "moved 6"
+  expect place_each(edit picker, [call(40_000)]) == "moved 6"
 }
 
 test "a flow that isn't restored on another lane doesn't get the later time either" {
-  var picker = port_with_room(16)
+  var picker = voice_port(room: 16)
   expect describe(picker.place(voice, call(40_000), 10)) == "new 6"
   expect not picker.restore(voice, call(40_000), lane: 0, time: 100)
   picker.take_down(6)
