@@ -1,5 +1,10 @@
 fn counting_bytes(size: Size) -> List<u8> { List.filled_by(size, i => u8(i)) }
 
+fn refusal(key_bytes: [u8]) -> Text? {
+  _ = Key.new(key_bytes) catch e { return "{e}" }
+  none
+}
+
 test "a key has exactly 16 bytes" {
   size = each(0, 15, 17, 32)
   expect Key.new(counting_bytes(size)) fails WrongKeySize { size: reported } and reported == size
@@ -9,6 +14,14 @@ expect "{WrongKeySize { size: 32 }}" == "a key has 16 bytes, not 32"
 
 test "a key's bytes can't all be the same, whatever their value" {
   for value in 0..256 { expect Key.new(List.filled(16, u8(value))) fails BlankKey {} }
+}
+
+test "a blank key is refused, and its size is checked first" {
+  expect refusal([0x00; 16]) == "a key's 16 bytes can't all be the same"
+  expect refusal([0xff; 16]) == "a key's 16 bytes can't all be the same"
+  expect refusal([0xa5; 16]) == "a key's 16 bytes can't all be the same"
+  expect refusal([0x00; 15]) == "a key has 16 bytes, not 15"
+  expect refusal([0xff; 17]) == "a key has 16 bytes, not 17"
 }
 
 test "one byte that differs is enough for a key, wherever it is" {
