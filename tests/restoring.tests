@@ -91,44 +91,54 @@ test "a full port restores no new flow until one is forgotten" {
   expect place_each(edit picker, [call(40_002)]) == "kept 7"
 }
 
+type Arrival = placed | placed_during_an_outage | restored
+
+// Has the port remember flow 40000, and returns its lane. Only the first way gives it `pick`'s.
+fn Picker.remember_call(edit self, arrival: Arrival, time: Int) -> Int {
+  match arrival {
+    :placed => {
+      expect describe(@place(voice, call(40_000), time)) == "new 6"
+      6
+    }
+    :placed_during_an_outage => {
+      @take_down(6)
+      expect describe(@place(voice, call(40_000), time)) == "new 0"
+      @bring_up(6)
+      0
+    }
+    :restored => {
+      expect @restore(voice, call(40_000), lane: 7, time)
+      7
+    }
+  }
+}
+
 test "a flow that's restored on its own lane is counted once, and keeps the later time" {
-  var picker = voice_port(room: 16)
-  expect describe(picker.place(voice, call(40_000), 20)) == "new 6"
-  (time, later) = each((Int.min_value(), 20), (10, 20), (20, 20), (30, 30))
-  expect picker.restore(voice, call(40_000), lane: 6, time)
-  expect picker.flow_count() == 1 and picker.flow_count_on(6) == 1
-  expect picker.forget_before(later) == 0
-  expect picker.forget_before(later + 1) == 1
-}
+  room = each(1, 16)
+  (first, second, later) = each(
+    (20, Int.min_value(), 20),
+    (20, 10, 20),
+    (100, 5, 100),
+    (20, 20, 20),
+    (20, 30, 30),
+    (10, 100, 100),
+  )
 
-test "a full port keeps the later time of a flow that's restored again" {
-  var picker = voice_port(room: 1)
-  expect picker.restore(voice, call(40_000), lane: 7, time: 20)
-  expect picker.restore(voice, call(40_000), lane: 7, time: 10)
-  expect picker.forget_before(20) == 0
-  expect place_each(edit picker, [call(40_000)]) == "kept 7"
-}
+  var picker = voice_port(room: room)
+  lane = picker.remember_call(each(Arrival.all), first)
+  expect picker.restore(voice, call(40_000), lane, second)
+  expect picker.flow_count() == 1 and picker.flow_count_on(lane) == 1
 
-test "a live flow that's restored with a stale time isn't forgotten as idle" {
-  var picker = voice_port(room: 16)
-  picker.take_down(6)
-  expect describe(picker.place(voice, call(40_000), 100)) == "new 0"
-  picker.bring_up(6)
-  expect picker.restore(voice, call(40_000), lane: 0, time: 5)
-  expect picker.forget_before(100) == 0
-  expect describe(picker.place(voice, call(40_000), 0)) == "kept 0"
-  expect picker.forget_before(101) == 1
-}
-
-test "a full port restores a flow that it remembers on that lane, and no other" {
-  var picker = voice_port(room: 1)
-  expect picker.restore(voice, call(40_000), lane: 7, time: 10)
-  expect picker.restore(voice, call(40_000), lane: 7, time: 100)
-  expect picker.flow_count() == 1 and picker.flow_count_on(7) == 1
-  expect not picker.restore(voice, call(40_001), lane: 7, time: 100)
+  // A full port makes this exception for no other flow, and still checks the lane.
+  if room == 1 { expect not picker.restore(voice, call(40_001), lane, second) }
   expect picker.refusal_to_restore(call(40_000), lane: 8) == "the port has no lane 8"
-  expect picker.forget_before(100) == 0
-  expect place_each(edit picker, [call(40_000)]) == "kept 7"
+
+  expect picker.forget_before(later) == 0
+  if each(false, true) {
+    expect place_each(edit picker, [call(40_000)]) == "kept {lane}"
+  }
+
+  expect picker.forget_before(later + 1) == 1
 }
 
 test "a flow is restored again on a lane that's down and draining, and moves when it's placed" {
