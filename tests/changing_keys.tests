@@ -1,9 +1,9 @@
 // Giving a port a new key. keys.tests, beside keys.stet, has the bytes that a key is refused for.
 
-import lanepicker { Key, Picker }
+import lanepicker { Key, Picker, Placement }
 import ./helpers {
-  all_lanes, all_with, best_effort, calls, eight_flows, key_a, key_b, pick_each, place_each, voice,
-  voice_port,
+  all_lanes, all_with, best_effort, call, calls, eight_flows, key_a, key_b, lane_counts, pick_each,
+  place_each, voice, voice_port,
 }
 
 test "a new key moves flows, and leaves a downed lane down and each class's lanes as they were" {
@@ -68,4 +68,41 @@ test "a new key moves no remembered flow until its lane's flows are forgotten" {
   expect picker.forget_lane(6) == 3
   expect place_each(edit picker, eight_flows())
     == "new 2, kept 4, new 6, kept 3, kept 2, kept 1, new 1, kept 2"
+}
+
+fn Picker.placements(edit self, flows: [List<u8>]) -> List<Placement> {
+  flows.map(flow => @place(voice, flow, 0) else panic("voice has a usable lane"))
+}
+
+test "a new key, and then forgetting a lane's flows, moves honest flows too" {
+  var picker = voice_port(room: 8000)
+  before = picker.placements(calls(0, 8000))
+  picker.set_key(Key.new(key_b))
+  expect picker.forget_lane(6) == 965
+
+  after = picker.placements(calls(0, 8000))
+  expect after.count(placement => placement.outcome == :kept) == 7035
+  expect after.count(placement => placement.outcome == :new) == 965
+  expect List.filled_by(8000, i => i).count(i => after[i].lane != before[i].lane) == 832
+  expect lane_counts(picker) == [1139, 1150, 1113, 1099, 1076, 1185, 133, 1105]
+}
+
+test "a new key keeps the flows that outlasted a sweep, and the room that it freed" {
+  var picker = voice_port(room: 1000)
+  before = List.filled_by(1000, i => {
+    picker.place(voice, call(i), time: i % 2) else panic("voice has a usable lane")
+  })
+
+  expect picker.forget_before(1) == 500
+  picker.set_key(Key.new(key_b))
+  for i, placement in picker.placements(calls(0, 1000)) {
+    if i % 2 == 1 {
+      expect placement == Placement { lane: before[i].lane, outcome: :kept }
+    } else {
+      expect placement.outcome == :new
+    }
+  }
+
+  expect place_each(edit picker, [call(1000)]) == "unremembered 7"
+  expect lane_counts(picker) == [129, 119, 136, 132, 110, 133, 132, 109]
 }

@@ -60,3 +60,18 @@ test "a draining lane keeps its flows, gets no new ones, and empties as they're 
   expect picker.start_draining(8) fails NoSuchLane { lane: 8 }
   expect picker.forget_lane(8) fails NoSuchLane { lane: 8 }
 }
+
+test "an outage of a class's other lanes refills a draining lane" {
+  var picker = voice_port(lanes: [5, 6], room: 16)
+  picker.start_draining(5)
+  expect place_each(edit picker, eight_flows()) == all_with(:new, [6; 8])
+  expect picker.flow_count_on(5) == 0
+
+  picker.take_down(6)
+  expect place_each(edit picker, eight_flows()) == all_with(:moved, [5; 8])
+
+  picker.bring_up(6)
+  expect place_each(edit picker, eight_flows()) == all_with(:kept, [5; 8])
+  expect picker.flow_count_on(5) == 8 and picker.is_draining(5)
+  expect place_each(edit picker, [call(40_008)]) == "new 6"
+}

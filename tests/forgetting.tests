@@ -1,6 +1,6 @@
 // Forgetting flows, and the times that say which are idle.
 
-import ./helpers { call, calls, describe, voice, voice_port }
+import ./helpers { all_lanes, call, calls, describe, place_each, voice, voice_port }
 
 test "flows are forgotten by their latest time, and not by their last" {
   var picker = voice_port(room: 16)
@@ -37,4 +37,20 @@ test "forgetting a flow that's too long doesn't forget the one that it starts wi
   var picker = voice_port(room: 16)
   _ = picker.place(voice, [7; 40], 0)
   expect not picker.forget(voice, [7; 41]) and picker.flow_count() == 1
+}
+
+test "flows of every class are forgotten by their time, and with a lane that stays down" {
+  var picker = voice_port(room: 64)
+  for dscp in 0..64 { picker.set_allowed(dscp, all_lanes(8)) }
+  for dscp in 0..64 {
+    expect describe(picker.place(dscp, call(40_000), time: dscp)) == "new 6"
+  }
+
+  expect picker.flow_count_on(6) == 64
+  expect place_each(edit picker, [call(40_001)]) == "unremembered 4"
+
+  expect picker.forget_before(32) == 32
+  picker.take_down(6)
+  expect picker.forget_lane(6) == 32
+  expect picker.flow_count() == 0 and not picker.is_up(6)
 }

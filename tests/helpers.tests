@@ -62,6 +62,11 @@ pub fn place_each(edit picker: Picker, flows: [List<u8>]) -> Text {
   flows.map(flow => describe(picker.place(voice, flow, 0))).join(", ")
 }
 
+// Returns how many flows each of a port's eight lanes has.
+pub fn lane_counts(picker: Picker) -> List<Int> {
+  all_lanes(8).map(lane => Int(picker.flow_count_on(lane)))
+}
+
 pub fn describe(answer: Placement?) -> Text {
   if answer is some(placement) { "{placement.outcome.name} {placement.lane}" } else { "no lane" }
 }

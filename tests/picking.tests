@@ -34,6 +34,11 @@ test "keys that are one byte away from blank give the lanes that they always did
   expect lanes_under_nearly_blank_key(0xff, at: 7, odd_byte: 0xfe) == [3, 1, 3, 5, 1, 7, 2, 3]
 }
 
+test "the order of a class's lanes makes no difference, and nor do repeats" {
+  lanes: List<Int> = each([7, 7, 7, 5, 7, 6, 7], [5, 6, 7])
+  expect pick_each(voice_port(lanes: lanes, room: 16), eight_flows()) == [6, 5, 6, 5, 6, 6, 6, 7]
+}
+
 test "a class whose lanes are all down gets none, though other lanes are up" {
   var picker = voice_port(lane_count: 4, lanes: [1, 2])
   picker.set_allowed(best_effort, all_lanes(4))

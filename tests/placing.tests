@@ -2,8 +2,8 @@
 
 import lanepicker { Key, Outcome, Picker }
 import ./helpers {
-  all_lanes, all_with, best_effort, call, calls, describe, eight_flows, key_a, pick_each,
-  place_each, voice, voice_port,
+  all_lanes, all_with, best_effort, call, calls, describe, eight_flows, key_a, lane_counts,
+  pick_each, place_each, voice, voice_port,
 }
 
 fn Picker.tally(edit self, flows: [List<u8>]) -> Map<Outcome, Int> {
@@ -71,8 +71,7 @@ test "a full port's flows move at most once when a lane goes out and comes back"
 
   picker.bring_up(3)
   expect picker.tally(flows) == Map.of_pairs([(Outcome.kept, 65_536)])
-  counts = all_lanes(8).map(lane => Int(picker.flow_count_on(lane)))
-  expect counts == [9438, 9392, 9254, 0, 9241, 9506, 9320, 9385]
+  expect lane_counts(picker) == [9438, 9392, 9254, 0, 9241, 9506, 9320, 9385]
 }
 
 test "flows are told apart by class and size, and are remembered up to 40 bytes" {
@@ -104,4 +103,16 @@ test "a full port pushes no flow out, and has room again once one is forgotten" 
   expect picker.forget(voice, call(40_001))
   expect not picker.forget(voice, call(40_001))
   expect place_each(edit picker, [call(40_003), call(40_001)]) == "new 3, unremembered 4"
+}
+
+test "an unremembered flow follows each change to its lane, and isn't counted" {
+  var picker = voice_port(room: 1)
+  expect place_each(edit picker, [call(40_001), call(40_000)]) == "new 4, unremembered 6"
+  picker.take_down(6)
+  expect place_each(edit picker, [call(40_000)]) == "unremembered 0"
+  picker.bring_up(6)
+  expect place_each(edit picker, [call(40_000)]) == "unremembered 6"
+  picker.start_draining(6)
+  expect place_each(edit picker, [call(40_000)]) == "unremembered 0"
+  expect picker.flow_count_on(0) == 0 and picker.flow_count_on(6) == 0 and picker.flow_count() == 1
 }

@@ -43,6 +43,18 @@ test "flows are restored before the settings are loaded, and judged when they're
     == "kept 5, moved 4, moved 3"
 }
 
+test "a restored flow that's placed while the settings are half loaded moves for good" {
+  var picker = voice_port(room: 16)
+  expect picker.restore(voice, call(40_000), lane: 0, time: 0)
+  picker.set_allowed(voice, [1])
+  expect place_each(edit picker, [call(40_000)]) == "moved 1"
+
+  picker.set_allowed(voice, all_lanes(8))
+  expect place_each(edit picker, [call(40_000)]) == "kept 1"
+  expect picker.pick(voice, call(40_000)) == 6
+  expect not picker.restore(voice, call(40_000), lane: 0, time: 0)
+}
+
 test "a restored flow has its time, outlasts a new key, and is forgotten with its lane" {
   var picker = voice_port(room: 16)
   expect picker.restore(voice, call(40_000), lane: 7, time: 10)

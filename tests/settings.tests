@@ -1,7 +1,7 @@
 // Allowing lanes, taking them down and bringing them up, and naming a lane that doesn't exist.
 
 import lanepicker { Dscp, Key, NoSuchLane, Picker }
-import ./helpers { all_lanes, best_effort, key_a, voice, voice_port }
+import ./helpers { all_lanes, best_effort, call, key_a, voice, voice_port }
 
 // The ports that this is asked of have four lanes.
 fn Picker.usable_lanes(self, dscp: Dscp) -> List<Int> {
@@ -47,6 +47,16 @@ test "a lane that the port doesn't have is refused, and nothing changes" {
 test "a list with several unknown lanes is refused for the first of them" {
   var picker = Picker.new(Key.new(key_a), 4)
   expect picker.set_allowed(voice, [1, 7, -1, 9, 2]) fails NoSuchLane { lane: 7 }
+}
+
+test "a port with no lanes places, restores and forgets nothing" {
+  var picker = voice_port(lane_count: 0, room: 16)
+  expect picker.place(voice, call(40_000), 0) is none
+  expect picker.restore(voice, call(40_000), lane: 0, time: 0) fails NoSuchLane { lane: 0 }
+  expect picker.forget_lane(0) fails NoSuchLane { lane: 0 }
+  expect "{NoSuchLane { lane: 0 }}" == "the port has no lane 0"
+  expect not picker.forget(voice, call(40_000))
+  expect picker.flow_count() == 0
 }
 
 expect "{NoSuchLane { lane: 8 }}" == "the port has no lane 8"
