@@ -1,21 +1,29 @@
 // The index of a hash table that never allocates. Each of a fixed number of slots may be linked
-// under a 64-bit hash, and the slots of each bucket form a digital search tree. At each slot, a
-// search turns by its hash's next digit in base 3, so any two hashes part within 41 turns.
+// under a 64-bit hash, and the slots of each bucket form a digital search tree. A *walk* starts at
+// the root of a hash's bucket. At each slot it takes a *step* down, to the child that's named by
+// the hash's next *digit* in base 3, lowest first.
 //
-// An attacker who can time searches can find hashes that share a bucket, but each further turn that
-// they share takes three times as many tries. So that it takes nine times as many, a slot is
-// offered two hashes, and goes where the walk is shorter.
+// An attacker who can time searches can find hashes that share a bucket, but each further digit
+// that they share takes three times as many tries. So that it takes nine times as many, a slot is
+// offered two hashes, and goes where the walk is shorter. A *search* takes both walks.
 
 // With three children, a node takes 32 bytes, which is half a cache line.
 const fan_out = 3
 
-type Turn = Int where 0 <= it < fan_out
+// A hash has this many digits, since 3^41 is the first power of 3 that's over 2^64.
+const digit_count = 41
+
+// Unless two slots share a whole hash, a walk passes at most a root and a slot for each digit.
+const max_walk_steps = digit_count + 1
+const max_search_steps = 2 * max_walk_steps
+
+type Digit = Int where 0 <= it < fan_out
 
 // A slot that isn't linked has no use for its node.
 type Node { hash: u64, children: [Size; fan_out] }
 
-// A place that holds a slot's number, or the number `nodes.size` if it's empty.
-type Edge = root(Size) | child(Size, Turn)
+// A place that holds a slot's number. An empty one holds `nodes.size`, which is no slot's number.
+type Edge = root(Size) | child(Size, Digit)
 
 // `depths` is indexed by slot, and has -1 for one that isn't linked.
 spec data Shape { depths: List<Int>, height: Int }
@@ -28,35 +36,35 @@ internal type Trees { roots: List<Size>, nodes: List<Node>, shape: ProofOnly<Sha
 
   // An edge holds only a slot whose hash leads there.
   claim every bucket, slot in @roots {
-    @is_empty(slot) or (@is_linked(slot) and @depth(slot) == 0 and @bucket(@hash(slot)) == bucket)
+    @is_no_slot(slot) or (@is_linked(slot) and @depth(slot) == 0 and @bucket(@hash(slot)) == bucket)
   }
 
   claim every parent in 0..@nodes.size {
-    every turn in 0..fan_out {
-      if @is_linked(parent) { @may_follow(parent, turn, @nodes[parent].children[turn]) }
+    every digit in 0..fan_out {
+      if @is_linked(parent) { @may_follow(parent, digit, @nodes[parent].children[digit]) }
     }
   }
 
   // No edge is empty on the way to a linked slot, and no other slot has its place.
   claim every slot in 0..@nodes.size {
-    if @is_linked(slot) { not @is_empty(@roots[@bucket(@hash(slot))]) }
+    if @is_linked(slot) { not @is_no_slot(@roots[@bucket(@hash(slot))]) }
   }
 
   claim every upper in 0..@nodes.size {
     every lower in 0..@nodes.size {
       if @is_above(upper, lower) {
         @depth(upper) < @depth(lower)
-          and not @is_empty(@nodes[upper].children[turn_at(@hash(lower), @depth(upper))])
+          and not @is_no_slot(@nodes[upper].children[digit_at(@hash(lower), @depth(upper))])
       }
     }
   }
 
-// Returns the digits of a hash that are left after some turns.
+// Returns the digits of a hash that are left after some steps.
 spec fn route_at(hash: u64, depth: Int) -> u64 {
   if depth <= 0 { hash } else { route_at(hash, depth - 1) / fan_out }
 }
 
-spec fn turn_at(hash: u64, depth: Int) -> Int {
+spec fn digit_at(hash: u64, depth: Int) -> Int {
   opaque
 
   claim 0 <= result < fan_out
@@ -80,13 +88,13 @@ spec fn Trees.hash(self, slot: Int) -> u64 {
 
 spec fn Trees.depth(self, slot: Int) -> Int { @shape.depths.get(slot) else -1 }
 
-spec fn Trees.is_empty(self, slot: Int) -> Bool { slot == @nodes.size }
+spec fn Trees.is_no_slot(self, number: Int) -> Bool { number == @nodes.size }
 
 internal spec fn Trees.is_linked(self, slot: Int) -> Bool { @depth(slot) >= 0 }
 
 // Searches for the two hashes go the same way, as far as this depth.
 spec fn Trees.agree(self, a: u64, b: u64, depth: Int) -> Bool {
-  @bucket(a) == @bucket(b) and every at in 0..depth { turn_at(a, at) == turn_at(b, at) }
+  @bucket(a) == @bucket(b) and every at in 0..depth { digit_at(a, at) == digit_at(b, at) }
 }
 
 // A search for this hash comes to this slot's place.
@@ -98,26 +106,27 @@ spec fn Trees.is_above(self, upper: Int, lower: Int) -> Bool {
   upper != lower and @depth(upper) <= @depth(lower) and @is_on_way(upper, @hash(lower))
 }
 
-spec fn Trees.may_follow(self, parent: Int, turn: Int, child: Int) -> Bool {
-  @is_empty(child)
+spec fn Trees.may_follow(self, parent: Int, digit: Int, child: Int) -> Bool {
+  @is_no_slot(child)
     or (@depth(child) == @depth(parent) + 1
       and @is_on_way(parent, @hash(child))
-      and turn_at(@hash(child), @depth(parent)) == turn)
+      and digit_at(@hash(child), @depth(parent)) == digit)
 }
 
-// A search for this hash comes to this edge after this many turns.
+// A search for this hash comes to this edge after this many steps.
 spec fn Trees.leads_to(self, hash: u64, depth: Int, edge: Edge) -> Bool {
   match edge {
     :root(bucket) => depth == 0 and bucket == @bucket(hash)
-    :child(parent, turn) =>
-      @is_on_way(parent, hash) and depth == @depth(parent) + 1 and turn == turn_at(hash, depth - 1)
+    :child(parent, digit) => @is_on_way(parent, hash)
+      and depth == @depth(parent) + 1
+      and digit == digit_at(hash, depth - 1)
   }
 }
 
 spec fn Trees.target(self, edge: Edge) -> Int {
   match edge {
     :root(bucket) if bucket < @roots.size => @roots[bucket]
-    :child(parent, turn) if parent < @nodes.size => @nodes[parent].children[turn]
+    :child(parent, digit) if parent < @nodes.size => @nodes[parent].children[digit]
     else => -1
   }
 }
@@ -165,20 +174,23 @@ internal fn Trees.clear(edit self) {
 
 internal fn Trees.slot_count(self) -> Size { @nodes.size }
 
+// Tells a slot's number from what an empty edge holds.
+fn Trees.is_slot(self, number: Size) -> Bool { number < @nodes.size }
+
 internal fn Trees.has_hash_among(self, slot: Size, hashes: [u64; 2]) -> Bool {
   require slot < @slot_count()
 
   @nodes[slot].hash == hashes[0] or @nodes[slot].hash == hashes[1]
 }
 
-// How far a search has got. It's at `edge`, which holds `slot`, and `route` has the turns to come.
+// How far a search has got. It's at `edge`, which holds `slot`, and `route` has the digits to come.
 type Walk { edge: Edge, slot: Size, route: u64 }
 
 spec fn Trees.is_walk(self, walk: Walk, hash: u64, depth: Int) -> Bool {
   @leads_to(hash, depth, walk.edge)
     and walk.slot == @target(walk.edge)
     and walk.route == route_at(hash, depth)
-    and (@is_empty(walk.slot) or (@depth(walk.slot) == depth and @is_on_way(walk.slot, hash)))
+    and (@is_no_slot(walk.slot) or (@depth(walk.slot) == depth and @is_on_way(walk.slot, hash)))
 }
 
 fn Trees.start(self, hash: u64) -> Walk {
@@ -191,17 +203,17 @@ fn Trees.start(self, hash: u64) -> Walk {
 fn Trees.step(self, walk: Walk) -> Walk {
   require walk.slot < @slot_count()
 
-  turn = Int(walk.route % fan_out)
+  digit = Int(walk.route % fan_out)
   Walk {
-    edge: :child(walk.slot, turn),
-    slot: @nodes[walk.slot].children[turn],
+    edge: :child(walk.slot, digit),
+    slot: @nodes[walk.slot].children[digit],
     route: walk.route / fan_out,
   }
 }
 
 // The walk hasn't ended, or gone deeper than this slot.
 spec fn Trees.is_ahead(self, slot: Int, walk: Walk) -> Bool {
-  not @is_empty(walk.slot) and @depth(walk.slot) <= @depth(slot)
+  not @is_no_slot(walk.slot) and @depth(walk.slot) <= @depth(slot)
 }
 
 proof fn Trees.step_keeps_course(self, walk: Walk, hash: u64, depth: Int) {
@@ -214,21 +226,21 @@ proof fn Trees.step_keeps_course(self, walk: Walk, hash: u64, depth: Int) {
     }
   }
 
-  claim if @has_distinct_hashes() { depth < 41 or @is_empty(@step(walk).slot) }
+  claim if @has_distinct_hashes() { depth < digit_count or @is_no_slot(@step(walk).slot) }
 
-  if not @is_empty(@step(walk).slot) { @stays_shallow(walk.slot, @step(walk).slot) }
+  if not @is_no_slot(@step(walk).slot) { @stays_shallow(walk.slot, @step(walk).slot) }
 }
 
 // Returns a slot that passes the test, and tries every one that's under either hash before it gives
-// up. The two walks take turns, so that the processor can wait for the memory of both at once.
+// up. The two walks alternate, so that the processor can wait for the memory of both at once.
 internal fn Trees.find(self, hashes: [u64; 2], passes: fn(Size) -> Bool) -> Size? {
-  claim if @has_distinct_hashes() { Trees.step.calls.size <= 2 * 42 }
+  claim if @has_distinct_hashes() { Trees.step.calls.size <= max_search_steps }
 
   var first = @start(hashes[0]), second = @start(hashes[1])
   spec var depth = 0
-  while first.slot < @nodes.size or second.slot < @nodes.size {
-    invariant @is_empty(first.slot) or @is_walk(first, hashes[0], depth)
-    invariant @is_empty(second.slot) or @is_walk(second, hashes[1], depth)
+  while @is_slot(first.slot) or @is_slot(second.slot) {
+    invariant @is_no_slot(first.slot) or @is_walk(first, hashes[0], depth)
+    invariant @is_no_slot(second.slot) or @is_walk(second, hashes[1], depth)
     invariant every slot in 0..@nodes.size {
       if @is_linked(slot) and passes(slot) {
         (@hash(slot) != hashes[0] or @is_ahead(slot, first))
@@ -237,19 +249,19 @@ internal fn Trees.find(self, hashes: [u64; 2], passes: fn(Size) -> Bool) -> Size
     }
 
     invariant if @has_distinct_hashes() {
-      depth <= 41 + Int(@is_empty(first.slot) and @is_empty(second.slot))
+      depth <= digit_count + Int(@is_no_slot(first.slot) and @is_no_slot(second.slot))
         and Trees.step.calls.size <= 2 * depth
     }
 
     decreases @shape.height - depth
 
-    if first.slot < @nodes.size {
+    if @is_slot(first.slot) {
       if passes(first.slot) { return first.slot }
       proof @step_keeps_course(first, hashes[0], depth)
       first = @step(first)
     }
 
-    if second.slot < @nodes.size {
+    if @is_slot(second.slot) {
       if passes(second.slot) { return second.slot }
       proof @step_keeps_course(second, hashes[1], depth)
       second = @step(second)
@@ -267,15 +279,15 @@ internal fn Trees.link(edit self, slot: Size, hashes: [u64; 2]) {
   proved require not @is_linked(slot)
 
   claim @is_under(slot, hashes) and @matches_except_at(old self, slot)
-  claim if (old self).has_distinct_hashes() { Trees.step.calls.size <= 2 * 42 }
+  claim if (old self).has_distinct_hashes() { Trees.step.calls.size <= max_search_steps }
 
   var first = @start(hashes[0]), second = @start(hashes[1])
   spec var depth = 0
-  while first.slot < @nodes.size and second.slot < @nodes.size {
+  while @is_slot(first.slot) and @is_slot(second.slot) {
     // The walks keep level, so the first to end is the shorter.
     invariant @is_walk(first, hashes[0], depth) and @is_walk(second, hashes[1], depth)
     invariant if @has_distinct_hashes() {
-      depth <= 41 + Int(@is_empty(first.slot)) and Trees.step.calls.size <= 2 * depth
+      depth <= digit_count + Int(@is_no_slot(first.slot)) and Trees.step.calls.size <= 2 * depth
     }
 
     decreases @shape.height - depth
@@ -287,7 +299,7 @@ internal fn Trees.link(edit self, slot: Size, hashes: [u64; 2]) {
     spec depth += 1
   }
 
-  if first.slot < @nodes.size {
+  if @is_slot(first.slot) {
     @link_leaf(slot, hashes[1], second.edge)
   } else {
     @link_leaf(slot, hashes[0], first.edge)
@@ -298,7 +310,9 @@ fn Trees.link_leaf(edit self, slot: Size, hash: u64, edge: Edge) {
   spec depth = if edge is :child(parent, _) { (old self).depth(parent) + 1 } else { 0 }
 
   require slot < @slot_count()
-  proved require not @is_linked(slot) and @leads_to(hash, depth, edge) and @is_empty(@target(edge))
+  proved require not @is_linked(slot)
+    and @leads_to(hash, depth, edge)
+    and @is_no_slot(@target(edge))
 
   claim @is_linked(slot) and @hash(slot) == hash and @matches_except_at(old self, slot)
 
@@ -311,7 +325,7 @@ fn Trees.link_leaf(edit self, slot: Size, hash: u64, edge: Edge) {
     if @is_on_way(other, hash) {
       @depth(other) < depth
         and ((edge is :child(parent, _) and other == parent)
-          or not @is_empty(@nodes[other].children[turn_at(hash, @depth(other))]))
+          or not @is_no_slot(@nodes[other].children[digit_at(hash, @depth(other))]))
     }
   }
 
@@ -328,7 +342,7 @@ internal fn Trees.unlink(edit self, slot: Size) {
   proved require @is_linked(slot)
 
   claim not @is_linked(slot) and @matches_except_at(old self, slot)
-  claim if (old self).has_distinct_hashes() { Trees.step.calls.size <= 2 * 42 }
+  claim if (old self).has_distinct_hashes() { Trees.step.calls.size <= max_search_steps }
 
   leaf = @leaf_below(slot)
   @unlink_leaf(leaf)
@@ -336,7 +350,7 @@ internal fn Trees.unlink(edit self, slot: Size) {
 }
 
 spec fn Trees.is_leaf(self, slot: Int) -> Bool {
-  @is_linked(slot) and every turn in 0..fan_out { @is_empty(@nodes[slot].children[turn]) }
+  @is_linked(slot) and every digit in 0..fan_out { @is_no_slot(@nodes[slot].children[digit]) }
 }
 
 // Returns the slot itself if it's a leaf.
@@ -345,10 +359,10 @@ fn Trees.leaf_below(self, slot: Size) -> Size {
   proved require @is_linked(slot)
 
   claim @is_leaf(result) and @is_on_way(slot, @hash(result))
-  claim if @has_distinct_hashes() { result == slot or @depth(result) < 42 }
+  claim if @has_distinct_hashes() { result == slot or @depth(result) < max_walk_steps }
 
   var leaf = slot
-  while @nodes[leaf].children.min() is some(child) and child < @nodes.size {
+  while @nodes[leaf].children.min() is some(child) and @is_slot(child) {
     invariant @depth(slot) <= @depth(leaf) and @is_on_way(slot, @hash(leaf))
     decreases @shape.height - @depth(leaf)
 
@@ -364,13 +378,13 @@ fn Trees.edge_to(self, slot: Size) -> Edge {
   proved require @is_linked(slot)
 
   claim @leads_to(@hash(slot), @depth(slot), result) and @target(result) == slot
-  claim if @has_distinct_hashes() { Trees.step.calls.size <= 42 }
+  claim if @has_distinct_hashes() { Trees.step.calls.size <= max_walk_steps }
 
   var walk = @start(@nodes[slot].hash)
   spec var depth = 0
   while walk.slot != slot {
     invariant @is_walk(walk, @hash(slot), depth) and @is_ahead(slot, walk)
-    invariant if @has_distinct_hashes() { depth <= 41 and Trees.step.calls.size <= depth }
+    invariant if @has_distinct_hashes() { depth <= digit_count and Trees.step.calls.size <= depth }
     decreases @depth(slot) - depth
 
     proof @step_keeps_course(walk, @hash(slot), depth)
@@ -388,7 +402,7 @@ fn Trees.unlink_leaf(edit self, leaf: Size) {
   claim @shape.depths == (old @shape.depths).with_item_at(leaf, -1)
   claim @roots.size == old @roots.size
   claim every slot in 0..@nodes.size { @hash(slot) == (old self).hash(slot) }
-  claim if (old self).has_distinct_hashes() { Trees.step.calls.size <= 42 }
+  claim if (old self).has_distinct_hashes() { Trees.step.calls.size <= max_walk_steps }
 
   edge = @edge_to(leaf)
   proof @has_one_edge(leaf, edge)
@@ -410,7 +424,7 @@ fn Trees.give_place(edit self, slot: Size, heir: Size) {
   claim @shape.depths
     == (old @shape.depths).with_item_at(heir, (old self).depth(slot)).with_item_at(slot, -1)
   claim every each in 0..@nodes.size { @hash(each) == (old self).hash(each) }
-  claim if (old self).has_distinct_hashes() { Trees.step.calls.size <= 42 }
+  claim if (old self).has_distinct_hashes() { Trees.step.calls.size <= max_walk_steps }
 
   // The heir is above just the slots that this one is, and below the same ones.
   prove every other in 0..@nodes.size {
@@ -443,7 +457,7 @@ fn point(edit roots: [Size], edit nodes: [Node], edge: Edge, slot: Size) {
 
   match edge {
     :root(bucket) => roots[bucket] = slot
-    :child(parent, turn) => nodes[parent].children[turn] = slot
+    :child(parent, digit) => nodes[parent].children[digit] = slot
   }
 }
 
@@ -455,34 +469,40 @@ proof fn Trees.has_one_edge(self, slot: Int, edge: Edge) {
   }
 
   claim every parent in 0..@nodes.size {
-    every turn in 0..fan_out {
-      if @is_linked(parent) and @nodes[parent].children[turn] == slot {
-        edge is :child(own, own_turn) and own == parent and own_turn == turn
+    every digit in 0..fan_out {
+      if @is_linked(parent) and @nodes[parent].children[digit] == slot {
+        edge is :child(own, own_digit) and own == parent and own_digit == digit
       }
     }
   }
 }
 
-// A slot that's 41 turns deep shares its whole hash with any slot below it.
+// A slot that's as deep as a hash has digits shares its whole hash with any slot below it.
 proof fn Trees.stays_shallow(self, upper: Int, lower: Int) {
   require @is_above(upper, lower)
 
-  claim if @has_distinct_hashes() { @depth(upper) < 41 }
+  claim if @has_distinct_hashes() { @depth(upper) < digit_count }
 
-  if @depth(upper) >= 41 { turns_decide_route(@hash(upper), @hash(lower), 0) }
+  if @depth(upper) >= digit_count { digits_decide_route(@hash(upper), @hash(lower), 0) }
 }
 
-proof fn turns_decide_route(a: u64, b: u64, depth: Int) {
-  require 0 <= depth <= 41 and every at in depth..41 { turn_at(a, at) == turn_at(b, at) }
+proof fn digits_decide_route(a: u64, b: u64, depth: Int) {
+  require 0 <= depth <= digit_count
+    and every at in depth..digit_count { digit_at(a, at) == digit_at(b, at) }
 
   claim route_at(a, depth) == route_at(b, depth)
-  decreases 41 - depth
+  decreases digit_count - depth
 
-  if depth == 41 {
-    prove route_at(a, 41) == 0 by { unfold route_at(a, 41) 42 }
-    prove route_at(b, 41) == 0 by { unfold route_at(b, 41) 42 }
+  if depth == digit_count {
+    digits_run_out(a)
+    digits_run_out(b)
   } else {
-    turns_decide_route(a, b, depth + 1)
-    prove turn_at(a, depth) == turn_at(b, depth)
+    digits_decide_route(a, b, depth + 1)
+    prove digit_at(a, depth) == digit_at(b, depth)
   }
+}
+
+// `unfold` takes only a literal, which here is `digit_count + 1`.
+proof fn digits_run_out(hash: u64) {
+  claim route_at(hash, digit_count) == 0 by { unfold route_at(hash, digit_count) 42 }
 }

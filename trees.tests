@@ -28,19 +28,22 @@ test "a search passes only the slots that are on its way, and a leaf fills a gap
   expect trees.walk([7, 2]).is_empty()
 }
 
-test "a slot goes where the walk is shorter, and the two walks take turns" {
+test "a slot goes where the walk is shorter, and the two walks alternate" {
   var trees = Trees.new(bucket_count: 2, slot_count: 4)
   for slot in 0..4 { trees.link(slot, [0, upper_half]) }
   expect trees.walk([0, upper_half]) == [0, 1, 2, 3]
   expect trees.walk([upper_half, 0]) == [1, 0, 3, 2]
 }
 
-test "hashes that are chosen to share the longest way still part after 41 turns" {
+// This is the limit that README.md gives.
+expect max_search_steps == 84
+
+test "hashes that are chosen to share the longest way still part at their last digit" {
   var trees = Trees.new(bucket_count: 1, slot_count: 2000)
-  hashes = List.filled_by(41, turn => u64(3).pow(turn)) + List.filled_by(1959, i => u64(i) * 6)
+  hashes = List.filled_by(digit_count, at => u64(3).pow(at)) + List.filled_by(1959, i => u64(i) * 6)
   for slot, hash in hashes { trees.link(slot, [hash, hash]) }
-  expect trees.walk([0, 0]).size == 2 * 42
-  for hash in hashes { expect trees.walk([hash, hash]).size <= 2 * 42 }
+  expect trees.walk([0, 0]).size == max_search_steps
+  for hash in hashes { expect trees.walk([hash, hash]).size <= max_search_steps }
 }
 
 test "slots that all have one hash are all found" {
