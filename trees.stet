@@ -7,6 +7,9 @@
 // that they share takes three times as many tries. So that it takes nine times as many, a slot is
 // offered two hashes, and goes where the walk is shorter. A *search* takes both walks.
 
+// Most of the spec functions, and all the lemmas.
+part proofs/trees
+
 // With three children, a node takes 32 bytes, which is half a cache line.
 const fan_out = 3
 
@@ -24,9 +27,6 @@ type Node { hash: u64, children: [Size; fan_out] }
 
 // A place that holds a slot's number. An empty one holds `nodes.size`, which is no slot's number.
 type Edge = root(Size) | child(Size, Digit)
-
-// `depths` is indexed by slot, and has -1 for one that isn't linked.
-spec data Shape { depths: List<Int>, height: Int }
 
 // `roots` is indexed by bucket, and `nodes` by slot.
 internal type Trees { roots: List<Size>, nodes: List<Node>, shape: ProofOnly<Shape> }
@@ -58,97 +58,6 @@ internal type Trees { roots: List<Size>, nodes: List<Node>, shape: ProofOnly<Sha
       }
     }
   }
-
-// Returns the digits of a hash that are left after some steps.
-spec fn route_at(hash: u64, depth: Int) -> u64 {
-  if depth <= 0 { hash } else { route_at(hash, depth - 1) / fan_out }
-}
-
-spec fn digit_at(hash: u64, depth: Int) -> Int {
-  opaque
-
-  claim 0 <= result < fan_out
-
-  Int(route_at(hash, depth) % fan_out)
-}
-
-spec fn bucket_among(count: Int, hash: u64) -> Int {
-  opaque
-
-  claim if count > 0 { 0 <= result < count }
-
-  Int(hash) * count / (1 << 64)
-}
-
-spec fn Trees.bucket(self, hash: u64) -> Int { bucket_among(@roots.size, hash) }
-
-spec fn Trees.hash(self, slot: Int) -> u64 {
-  if 0 <= slot < @nodes.size { @nodes[slot].hash } else { 0 }
-}
-
-spec fn Trees.depth(self, slot: Int) -> Int { @shape.depths.get(slot) else -1 }
-
-spec fn Trees.is_no_slot(self, number: Int) -> Bool { number == @nodes.size }
-
-internal spec fn Trees.is_linked(self, slot: Int) -> Bool { @depth(slot) >= 0 }
-
-// Searches for the two hashes go the same way, as far as this depth.
-spec fn Trees.agree(self, a: u64, b: u64, depth: Int) -> Bool {
-  @bucket(a) == @bucket(b) and every at in 0..depth { digit_at(a, at) == digit_at(b, at) }
-}
-
-// A search for this hash comes to this slot's place.
-spec fn Trees.is_on_way(self, slot: Int, hash: u64) -> Bool {
-  @is_linked(slot) and @agree(@hash(slot), hash, @depth(slot))
-}
-
-spec fn Trees.is_above(self, upper: Int, lower: Int) -> Bool {
-  upper != lower and @depth(upper) <= @depth(lower) and @is_on_way(upper, @hash(lower))
-}
-
-spec fn Trees.may_follow(self, parent: Int, digit: Int, child: Int) -> Bool {
-  @is_no_slot(child)
-    or (@depth(child) == @depth(parent) + 1
-      and @is_on_way(parent, @hash(child))
-      and digit_at(@hash(child), @depth(parent)) == digit)
-}
-
-// A search for this hash comes to this edge after this many steps.
-spec fn Trees.leads_to(self, hash: u64, depth: Int, edge: Edge) -> Bool {
-  match edge {
-    :root(bucket) => depth == 0 and bucket == @bucket(hash)
-    :child(parent, digit) => @is_on_way(parent, hash)
-      and depth == @depth(parent) + 1
-      and digit == digit_at(hash, depth - 1)
-  }
-}
-
-spec fn Trees.target(self, edge: Edge) -> Int {
-  match edge {
-    :root(bucket) if bucket < @roots.size => @roots[bucket]
-    :child(parent, digit) if parent < @nodes.size => @nodes[parent].children[digit]
-    else => -1
-  }
-}
-
-internal spec fn Trees.is_under(self, slot: Int, hashes: [u64; 2]) -> Bool {
-  @is_linked(slot) and (@hash(slot) == hashes[0] or @hash(slot) == hashes[1])
-}
-
-spec fn Trees.has_distinct_hashes(self) -> Bool {
-  every later in 0..@nodes.size {
-    every slot in 0..later {
-      if @is_linked(slot) and @is_linked(later) { @hash(slot) != @hash(later) }
-    }
-  }
-}
-
-internal spec fn Trees.matches_except_at(self, other: Trees, changed: Int) -> Bool {
-  @nodes.size == other.nodes.size and every slot in 0..@nodes.size {
-    slot == changed
-      or (@is_linked(slot) == other.is_linked(slot) and @hash(slot) == other.hash(slot))
-  }
-}
 
 internal fn Trees.new(bucket_count: Size, slot_count: Size) -> Trees {
   require bucket_count > 0
@@ -186,13 +95,6 @@ internal fn Trees.has_hash_among(self, slot: Size, hashes: [u64; 2]) -> Bool {
 // How far a search has got. It's at `edge`, which holds `slot`, and `route` has the digits to come.
 type Walk { edge: Edge, slot: Size, route: u64 }
 
-spec fn Trees.is_walk(self, walk: Walk, hash: u64, depth: Int) -> Bool {
-  @leads_to(hash, depth, walk.edge)
-    and walk.slot == @target(walk.edge)
-    and walk.route == route_at(hash, depth)
-    and (@is_no_slot(walk.slot) or (@depth(walk.slot) == depth and @is_on_way(walk.slot, hash)))
-}
-
 fn Trees.start(self, hash: u64) -> Walk {
   claim @is_walk(result, hash, 0)
 
@@ -209,26 +111,6 @@ fn Trees.step(self, walk: Walk) -> Walk {
     slot: @nodes[walk.slot].children[digit],
     route: walk.route / fan_out,
   }
-}
-
-// The walk hasn't ended, or gone deeper than this slot.
-spec fn Trees.is_ahead(self, slot: Int, walk: Walk) -> Bool {
-  not @is_no_slot(walk.slot) and @depth(walk.slot) <= @depth(slot)
-}
-
-proof fn Trees.step_keeps_course(self, walk: Walk, hash: u64, depth: Int) {
-  require @is_walk(walk, hash, depth) and walk.slot < @nodes.size
-
-  claim @is_walk(@step(walk), hash, depth + 1)
-  claim every slot in 0..@nodes.size {
-    if @hash(slot) == hash and slot != walk.slot and @is_ahead(slot, walk) {
-      @is_ahead(slot, @step(walk))
-    }
-  }
-
-  claim if @has_distinct_hashes() { depth < digit_count or @is_no_slot(@step(walk).slot) }
-
-  if not @is_no_slot(@step(walk).slot) { @stays_shallow(walk.slot, @step(walk).slot) }
 }
 
 // Returns a slot that passes the test, and tries every one that's under either hash before it gives
@@ -349,10 +231,6 @@ internal fn Trees.unlink(edit self, slot: Size) {
   if leaf != slot { @give_place(slot, leaf) }
 }
 
-spec fn Trees.is_leaf(self, slot: Int) -> Bool {
-  @is_linked(slot) and every digit in 0..fan_out { @is_no_slot(@nodes[slot].children[digit]) }
-}
-
 // Returns the slot itself if it's a leaf.
 fn Trees.leaf_below(self, slot: Size) -> Size {
   require slot < @slot_count()
@@ -461,48 +339,25 @@ fn point(edit roots: [Size], edit nodes: [Node], edge: Edge, slot: Size) {
   }
 }
 
-proof fn Trees.has_one_edge(self, slot: Int, edge: Edge) {
-  require @is_linked(slot) and @leads_to(@hash(slot), @depth(slot), edge)
+// These are the terms of the claims that other modules rely on.
 
-  claim every bucket, root in @roots {
-    if root == slot { edge is :root(own) and own == bucket }
-  }
+internal spec fn Trees.is_linked(self, slot: Int) -> Bool { @depth(slot) >= 0 }
 
-  claim every parent in 0..@nodes.size {
-    every digit in 0..fan_out {
-      if @is_linked(parent) and @nodes[parent].children[digit] == slot {
-        edge is :child(own, own_digit) and own == parent and own_digit == digit
-      }
+internal spec fn Trees.is_under(self, slot: Int, hashes: [u64; 2]) -> Bool {
+  @is_linked(slot) and (@hash(slot) == hashes[0] or @hash(slot) == hashes[1])
+}
+
+spec fn Trees.has_distinct_hashes(self) -> Bool {
+  every later in 0..@nodes.size {
+    every slot in 0..later {
+      if @is_linked(slot) and @is_linked(later) { @hash(slot) != @hash(later) }
     }
   }
 }
 
-// A slot that's as deep as a hash has digits shares its whole hash with any slot below it.
-proof fn Trees.stays_shallow(self, upper: Int, lower: Int) {
-  require @is_above(upper, lower)
-
-  claim if @has_distinct_hashes() { @depth(upper) < digit_count }
-
-  if @depth(upper) >= digit_count { digits_decide_route(@hash(upper), @hash(lower), 0) }
-}
-
-proof fn digits_decide_route(a: u64, b: u64, depth: Int) {
-  require 0 <= depth <= digit_count
-    and every at in depth..digit_count { digit_at(a, at) == digit_at(b, at) }
-
-  claim route_at(a, depth) == route_at(b, depth)
-  decreases digit_count - depth
-
-  if depth == digit_count {
-    digits_run_out(a)
-    digits_run_out(b)
-  } else {
-    digits_decide_route(a, b, depth + 1)
-    prove digit_at(a, depth) == digit_at(b, depth)
+internal spec fn Trees.matches_except_at(self, other: Trees, changed: Int) -> Bool {
+  @nodes.size == other.nodes.size and every slot in 0..@nodes.size {
+    slot == changed
+      or (@is_linked(slot) == other.is_linked(slot) and @hash(slot) == other.hash(slot))
   }
-}
-
-// `unfold` takes only a literal, which here is `digit_count + 1`.
-proof fn digits_run_out(hash: u64) {
-  claim route_at(hash, digit_count) == 0 by { unfold route_at(hash, digit_count) 42 }
 }
