@@ -28,7 +28,7 @@ type Node { hash: u64, children: [Size; fan_out] }
 // A place that holds a slot's number. An empty one holds `nodes.size`, which is no slot's number.
 type Edge = root(Size) | child(Size, Digit)
 
-// `roots` is indexed by bucket, and `nodes` by slot.
+// `roots` is indexed by bucket, and `nodes` by slot. `shape` has each slot's depth, for the proofs.
 internal type Trees { roots: List<Size>, nodes: List<Node>, shape: ProofOnly<Shape> }
   where roots.size > 0
   claim @shape.depths.size == @nodes.size
@@ -68,7 +68,7 @@ internal fn Trees.new(bucket_count: Size, slot_count: Size) -> Trees {
   Trees {
     roots: List.filled(bucket_count, slot_count),
     nodes: List.filled(slot_count, Node { hash: 0, children: [slot_count; fan_out] }),
-    shape: proof_only(Shape { depths: range_list(0, slot_count).map(_ => -1), height: 0 }),
+    shape: proof_only(empty_shape(slot_count)),
   }
 }
 
@@ -78,7 +78,7 @@ internal fn Trees.clear(edit self) {
   claim every slot in 0..@slot_count() { not @is_linked(slot) }
 
   @roots.fill(@nodes.size)
-  @shape = proof_only(Shape { depths: range_list(0, @nodes.size).map(_ => -1), height: 0 })
+  @shape = proof_only(empty_shape(@nodes.size))
 }
 
 internal fn Trees.slot_count(self) -> Size { @nodes.size }
@@ -92,7 +92,7 @@ internal fn Trees.has_hash_among(self, slot: Size, hashes: [u64; 2]) -> Bool {
   @nodes[slot].hash == hashes[0] or @nodes[slot].hash == hashes[1]
 }
 
-// How far a search has got. It's at `edge`, which holds `slot`, and `route` has the digits to come.
+// How far a walk has got. It's at `edge`, which holds `slot`, and `route` has the digits to come.
 type Walk { edge: Edge, slot: Size, route: u64 }
 
 fn Trees.start(self, hash: u64) -> Walk {
@@ -188,6 +188,7 @@ internal fn Trees.link(edit self, slot: Size, hashes: [u64; 2]) {
   }
 }
 
+// Links a slot at the empty edge where its hash's walk ends.
 fn Trees.link_leaf(edit self, slot: Size, hash: u64, edge: Edge) {
   spec depth = if edge is :child(parent, _) { (old self).depth(parent) + 1 } else { 0 }
 
@@ -198,24 +199,10 @@ fn Trees.link_leaf(edit self, slot: Size, hash: u64, edge: Edge) {
 
   claim @is_linked(slot) and @hash(slot) == hash and @matches_except_at(old self, slot)
 
-  // No slot is at that edge or below it, and every edge above it is filled.
-  prove every other in 0..@nodes.size {
-    if @is_linked(other) and @depth(other) >= depth { not @agree(@hash(other), hash, depth) }
-  }
-
-  prove every other in 0..@nodes.size {
-    if @is_on_way(other, hash) {
-      @depth(other) < depth
-        and ((edge is :child(parent, _) and other == parent)
-          or not @is_no_slot(@nodes[other].children[digit_at(hash, @depth(other))]))
-    }
-  }
-
+  proof @ends_the_way(hash, depth, edge)
   @nodes[slot] = Node { hash, children: [@nodes.size; fan_out] }
   point(edit @roots, edit @nodes, edge, slot)
-  @shape = proof_only(
-    Shape { depths: @shape.depths.with_item_at(slot, depth), height: max(@shape.height, depth + 1) }
-  )
+  @shape = proof_only(@shape.with_depth(slot, depth))
 }
 
 // Takes a slot out. A leaf from below it takes its place, so no slot goes deeper.
@@ -231,7 +218,7 @@ internal fn Trees.unlink(edit self, slot: Size) {
   if leaf != slot { @give_place(slot, leaf) }
 }
 
-// Returns the slot itself if it's a leaf.
+// Returns any leaf below a slot, or the slot itself if it's a leaf.
 fn Trees.leaf_below(self, slot: Size) -> Size {
   require slot < @slot_count()
   proved require @is_linked(slot)
@@ -239,6 +226,8 @@ fn Trees.leaf_below(self, slot: Size) -> Size {
   claim @is_leaf(result) and @is_on_way(slot, @hash(result))
   claim if @has_distinct_hashes() { result == slot or @depth(result) < max_walk_steps }
 
+  // Any child will do. An empty edge holds a higher number than any slot, so `min` finds a child if
+  // there is one, without testing each.
   var leaf = slot
   while @nodes[leaf].children.min() is some(child) and @is_slot(child) {
     invariant @depth(slot) <= @depth(leaf) and @is_on_way(slot, @hash(leaf))
@@ -251,6 +240,7 @@ fn Trees.leaf_below(self, slot: Size) -> Size {
   leaf
 }
 
+// Returns the edge that holds a slot. Nodes don't record their parents, so it walks from the root.
 fn Trees.edge_to(self, slot: Size) -> Edge {
   require slot < @slot_count()
   proved require @is_linked(slot)
@@ -277,21 +267,16 @@ fn Trees.unlink_leaf(edit self, leaf: Size) {
   require leaf < @slot_count()
   proved require @is_leaf(leaf)
 
-  claim @shape.depths == (old @shape.depths).with_item_at(leaf, -1)
+  claim @shape.depths == (old @shape.depths).with_item_at(leaf, unlinked)
   claim @roots.size == old @roots.size
   claim every slot in 0..@nodes.size { @hash(slot) == (old self).hash(slot) }
   claim if (old self).has_distinct_hashes() { Trees.step.calls.size <= max_walk_steps }
 
   edge = @edge_to(leaf)
   proof @has_one_edge(leaf, edge)
-
-  // The edge is on the way to no other slot.
-  prove every other in 0..@nodes.size {
-    if @is_linked(other) and other != leaf { not @is_above(leaf, other) }
-  }
-
+  proof @is_above_nothing(leaf)
   point(edit @roots, edit @nodes, edge, @nodes.size)
-  @shape = proof_only(Shape { depths: @shape.depths.with_item_at(leaf, -1), height: @shape.height })
+  @shape = proof_only(@shape.with_depth(leaf, unlinked))
 }
 
 // Unlinks a slot, and links its heir there, under the hash that the heir had.
@@ -300,33 +285,20 @@ fn Trees.give_place(edit self, slot: Size, heir: Size) {
   proved require not @is_linked(heir) and @is_on_way(slot, @hash(heir))
 
   claim @shape.depths
-    == (old @shape.depths).with_item_at(heir, (old self).depth(slot)).with_item_at(slot, -1)
+    == (old @shape.depths).with_item_at(heir, (old self).depth(slot)).with_item_at(slot, unlinked)
   claim every each in 0..@nodes.size { @hash(each) == (old self).hash(each) }
   claim if (old self).has_distinct_hashes() { Trees.step.calls.size <= max_walk_steps }
 
-  // The heir is above just the slots that this one is, and below the same ones.
-  prove every other in 0..@nodes.size {
-    @agree(@hash(heir), @hash(other), @depth(slot)) == @is_on_way(slot, @hash(other))
-  }
-
-  prove every other in 0..@nodes.size {
-    if @is_linked(other) and @depth(other) <= @depth(slot) {
-      @is_on_way(other, @hash(heir)) == @is_on_way(other, @hash(slot))
-    }
-  }
-
+  proof @heir_fits_place(slot, heir)
   edge = @edge_to(slot)
   proof @has_one_edge(slot, edge)
   @nodes[heir].children = @nodes[slot].children
   point(edit @roots, edit @nodes, edge, heir)
-  @shape = proof_only(
-    Shape {
-      depths: @shape.depths.with_item_at(heir, @shape.depths[slot]).with_item_at(slot, -1),
-      height: @shape.height,
-    }
-  )
+  @shape = proof_only(@shape.with_depth(heir, @shape.depths[slot]).with_depth(slot, unlinked))
 }
 
+// Makes an edge hold a slot, or no slot. It's called partway through a change, while Trees' claims
+// don't hold, and `self` can't be passed on until they do again. So it takes just these fields.
 fn point(edit roots: [Size], edit nodes: [Node], edge: Edge, slot: Size) {
   require match edge {
     :root(bucket) => bucket < roots.size

@@ -49,8 +49,19 @@ proof fn digits_decide_route(a: u64, b: u64, depth: Int) {
 
 // Where slots are
 
-// `depths` is indexed by slot, and has -1 for one that isn't linked.
+// The depth of a slot that isn't linked.
+const unlinked = -1
+
+// `depths` is indexed by slot, and `height` is more than any of them.
 spec data Shape { depths: List<Int>, height: Int }
+
+spec fn empty_shape(slot_count: Int) -> Shape {
+  Shape { depths: range_list(0, slot_count).map(_ => unlinked), height: 0 }
+}
+
+spec fn Shape.with_depth(self, slot: Int, depth: Int) -> Shape {
+  Shape { depths: @depths.with_item_at(slot, depth), height: max(@height, depth + 1) }
+}
 
 spec fn Trees.bucket(self, hash: u64) -> Int { bucket_among(@roots.size, hash) }
 
@@ -58,7 +69,7 @@ spec fn Trees.hash(self, slot: Int) -> u64 {
   if 0 <= slot < @nodes.size { @nodes[slot].hash } else { 0 }
 }
 
-spec fn Trees.depth(self, slot: Int) -> Int { @shape.depths.get(slot) else -1 }
+spec fn Trees.depth(self, slot: Int) -> Int { @shape.depths.get(slot) else unlinked }
 
 spec fn Trees.is_no_slot(self, number: Int) -> Bool { number == @nodes.size }
 
@@ -96,6 +107,29 @@ proof fn Trees.stays_shallow(self, upper: Int, lower: Int) {
   if @depth(upper) >= digit_count { digits_decide_route(@hash(upper), @hash(lower), 0) }
 }
 
+proof fn Trees.is_above_nothing(self, leaf: Int) {
+  require @is_leaf(leaf)
+
+  claim every other in 0..@nodes.size {
+    if @is_linked(other) and other != leaf { not @is_above(leaf, other) }
+  }
+}
+
+// The heir would be above just the slots that this one is, and below the same ones.
+proof fn Trees.heir_fits_place(self, slot: Int, heir: Int) {
+  require @is_on_way(slot, @hash(heir))
+
+  claim every other in 0..@nodes.size {
+    @agree(@hash(heir), @hash(other), @depth(slot)) == @is_on_way(slot, @hash(other))
+  }
+
+  claim every other in 0..@nodes.size {
+    if @is_linked(other) and @depth(other) <= @depth(slot) {
+      @is_on_way(other, @hash(heir)) == @is_on_way(other, @hash(slot))
+    }
+  }
+}
+
 // Edges
 
 // A search for this hash comes to this edge after this many steps.
@@ -128,6 +162,23 @@ proof fn Trees.has_one_edge(self, slot: Int, edge: Edge) {
       if @is_linked(parent) and @nodes[parent].children[digit] == slot {
         edge is :child(own, own_digit) and own == parent and own_digit == digit
       }
+    }
+  }
+}
+
+// No slot is at an empty edge or below it, and every edge above it is filled.
+proof fn Trees.ends_the_way(self, hash: u64, depth: Int, edge: Edge) {
+  require @leads_to(hash, depth, edge) and @is_no_slot(@target(edge))
+
+  claim every other in 0..@nodes.size {
+    if @is_linked(other) and @depth(other) >= depth { not @agree(@hash(other), hash, depth) }
+  }
+
+  claim every other in 0..@nodes.size {
+    if @is_on_way(other, hash) {
+      @depth(other) < depth
+        and ((edge is :child(parent, _) and other == parent)
+          or not @is_no_slot(@nodes[other].children[digit_at(hash, @depth(other))]))
     }
   }
 }
