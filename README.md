@@ -47,7 +47,7 @@ A change that names a lane the port doesn't have fails with `NoSuchLane`, which 
 
 The package exports nothing to C, so C firmware needs a small wrapper in Stet, whose `export fn`s make these calls.
 
-A key is hidden only from Stet code that imports the package. Its 16 bytes are in the port's memory in the clear, more than once, and nothing wipes them, even when the key is changed or the port is dropped. So the wrapping firmware, any other code that can read that memory, a debugger or a crash dump can still have the key. Protect a dump as you would the stored key, and give the port a new key if one gets out.
+A key is hidden only from Stet code that imports the package. Its 16 bytes are in the port's memory in the clear, and nothing wipes them, even when the key is changed or the port is dropped. So the wrapping firmware, any other code that can read that memory, a debugger or a crash dump can still have the key. Protect a dump as you would the stored key, and give the port a new key if one gets out.
 
 demo/main.stet shows flows moving as lanes go down, and bench/main.stet times `pick`, `place` and `restore`. Build either as in `stet build demo/main.stet -o tmp/demo`, and run tmp/demo.
 

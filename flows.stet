@@ -30,7 +30,7 @@ internal data Entry { id: FlowId, lane: Size, time: Int }
 
 // `vacant[size..]` is a stack of the empty slots, and `counts` is indexed by lane.
 internal type Table {
-  key: Key,
+  internal readonly key: Key,
   slots: List<Entry?>,
   trees: Trees,
   vacant: List<Size>,

@@ -32,16 +32,11 @@ pub type Outcome =
 pub data Placement { lane: Int, outcome: Outcome }
 
 // One port's lanes, which are numbered from 0. `up` and `draining` are indexed by lane, and
-// `allowed` by class. Unlike a claim, the `where` spares `pick` a bounds check for each lane.
-pub type Picker {
-  key: Key,
-  up: List<Bool>,
-  draining: List<Bool>,
-  allowed: List<List<Int>>,
-  flows: Table,
-} where draining.size == up.size
+// `allowed` by class. Unlike a claim, the `where` spares `pick` a bounds check for each lane. The
+// port's key is in `flows`, whose index has to change whenever the key does.
+pub type Picker { up: List<Bool>, draining: List<Bool>, allowed: List<List<Int>>, flows: Table }
+  where draining.size == up.size
   claim @flows.lane_count() == @up.size
-  claim @flows.has_key(@key)
   claim @allowed.size == class_count
   claim every lanes in @allowed {
     every lane in lanes { 0 <= lane < @up.size }
@@ -57,7 +52,7 @@ pub type Picker {
 // Every lane starts up, and a class may use none of them until `set_allowed` says so. `room` is how
 // many flows the port can remember, and all the memory for them is allocated here.
 pub fn Picker.new(key: Key, lane_count: Size, room: Size = 0) -> Picker {
-  claim identical(result.key, key)
+  claim result.has_key(key)
   claim every lane: Int { result.has_lane(lane) == (0 <= lane < lane_count) }
   claim every lane: Int { result.is_up(lane) == result.has_lane(lane) }
   claim every lane: Int { not result.is_draining(lane) }
@@ -66,7 +61,6 @@ pub fn Picker.new(key: Key, lane_count: Size, room: Size = 0) -> Picker {
   claim every id: FlowId { result.recall(id) is none }
 
   Picker {
-    key,
     up: List.filled(lane_count, true),
     draining: List.filled(lane_count, false),
     allowed: List.filled(class_count, List<Int>()),
@@ -165,10 +159,9 @@ pub fn Picker.stop_draining(edit self, lane: Int) fails NoSuchLane {
 // Gives the port a new key, and keeps its settings and its remembered flows. Most flows get a
 // different lane if `pick` is asked about them again. The time that it takes grows with the room.
 pub fn Picker.set_key(edit self, key: Key) {
-  claim identical(self, Picker { ..old self, key, flows: @flows })
-  claim @flows.has_flows_of(old @flows)
+  claim @has_key(key) and @flows.has_flows_of(old @flows)
+  claim identical(self, Picker { ..old self, flows: @flows })
 
-  @key = key
   @flows.set_key(key)
 }
 
@@ -189,7 +182,7 @@ pub fn Picker.pick(self, dscp: Dscp, flow: [u8]) -> Int? {
   claim if result is some(lane) {
     every rival: Int {
       if @is_usable(dscp, rival) and @is_draining(rival) == @is_draining(lane) {
-        @key.ranks_no_lower(@key.digest(flow), lane, rival)
+        @flows.key.ranks_no_lower(@flows.key.digest(flow), lane, rival)
       }
     }
   }
@@ -198,7 +191,7 @@ pub fn Picker.pick(self, dscp: Dscp, flow: [u8]) -> Int? {
   claim never frees
   claim terminates
 
-  digest = @key.digest(flow)
+  digest = @flows.key.digest(flow)
   @best_lane(dscp, digest, draining: false) else @best_lane(dscp, digest, draining: true)
 }
 
@@ -208,7 +201,7 @@ fn Picker.best_lane(self, dscp: Dscp, digest: u64, draining: Bool) -> Int? {
   claim if result is some(lane) { @is_usable(dscp, lane) and @is_draining(lane) == draining }
   claim every rival: Int {
     if @is_usable(dscp, rival) and @is_draining(rival) == draining {
-      result is some(lane) and @key.ranks_no_lower(digest, lane, rival)
+      result is some(lane) and @flows.key.ranks_no_lower(digest, lane, rival)
     }
   }
 
@@ -218,17 +211,17 @@ fn Picker.best_lane(self, dscp: Dscp, digest: u64, draining: Bool) -> Int? {
     invariant if best is some(leader) {
       @is_usable(dscp, leader)
         and @is_draining(leader) == draining
-        and best_score == @key.score(digest, leader)
+        and best_score == @flows.key.score(digest, leader)
     }
 
     invariant every rival in lanes[..at] {
       if @up[rival] and @draining[rival] == draining {
-        best is some(leader) and @key.ranks_no_lower(digest, leader, rival)
+        best is some(leader) and @flows.key.ranks_no_lower(digest, leader, rival)
       }
     }
 
     if not @up[lane] or @draining[lane] != draining { continue }
-    score = @key.score(digest, lane)
+    score = @flows.key.score(digest, lane)
 
     // A tie goes to the lower lane, so that the order of the list can't affect the answer.
     if best is some(leader) and (score < best_score or (score == best_score and lane > leader)) {
@@ -434,13 +427,13 @@ internal spec fn Picker.memory_of(self, dscp: Dscp, flow: [u8]) -> Entry? {
 
 // Only the remembered flows may differ.
 internal spec fn Picker.has_settings_of(self, other: Picker) -> Bool {
-  identical(@key, other.key)
+  @has_same_key(other)
     and @up == other.up
     and @draining == other.draining
     and @allowed == other.allowed
     and @room() == other.room()
 }
 
-internal spec fn Picker.has_key(self, key: Key) -> Bool { identical(@key, key) }
+internal spec fn Picker.has_key(self, key: Key) -> Bool { @flows.has_key(key) }
 
-internal spec fn Picker.has_same_key(self, other: Picker) -> Bool { identical(@key, other.key) }
+internal spec fn Picker.has_same_key(self, other: Picker) -> Bool { @has_key(other.flows.key) }

@@ -58,7 +58,7 @@ $(cat check.log)"
 
 expect_refused private-field '_ = reveal key.bytes'
 expect_refused private-field 'Key { bytes } = key'
-expect_refused private-field '_ = picker.key'
+expect_refused private-field '_ = picker.flows.key'
 expect_refused private-field '_ = picker.flows'
 expect_refused not-public '_ = key.digest([])'
 expect_refused not-public '_ = key.index_hash(0, [])'
