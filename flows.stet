@@ -20,7 +20,12 @@ internal fn FlowId.of(dscp: u8, flow: [u8]) -> FlowId? {
   FlowId { dscp, size: u8(flow.size), padded }
 }
 
-// The hashes are keyed, or an attacker could work out which flows slow each other's searches.
+// There are two hashes so that the trees can put the flow where the walk is shorter, and an
+// attacker has to make both walks long. They're keyed, or it could work out which flows do that.
+//
+// Mixing the first is enough for the second, and is much cheaper than another SipHash. An attacker
+// can't see or choose the first, and can only sift flows for a few of its digits. The mix makes the
+// second's digits depend on all 64 bits, so that sifting doesn't help with them.
 fn FlowId.hashes(self, key: Key) -> [u64; 2] {
   hash = key.index_hash(@dscp, @padded[..@size])
   [hash, splitmix.mix(hash)]
@@ -28,13 +33,14 @@ fn FlowId.hashes(self, key: Key) -> [u64; 2] {
 
 internal data Entry { id: FlowId, lane: Size, time: Int }
 
-// `vacant[size..]` is a stack of the empty slots, and `counts` is indexed by lane.
+// `count` is how many flows there are, and `counts` has how many are on each lane.
+// `vacant[count..]` is a stack of the empty slots.
 internal type Table {
   internal readonly key: Key,
   slots: List<Entry?>,
   trees: Trees,
   vacant: List<Size>,
-  size: Size,
+  internal readonly count: Size,
   counts: List<Size>,
 }
   // No flow is remembered twice.
@@ -45,7 +51,7 @@ internal type Table {
   }
 
   // The counts are exact.
-  claim @size == @slots.count(held => held is not none)
+  claim @count == @slots.count(held => held is not none)
   claim every lane, count in @counts { count == @slots.count(held => is_on(held, lane)) }
   claim every held in @slots {
     if held is some(entry) { entry.lane < @counts.size }
@@ -62,11 +68,11 @@ internal type Table {
 
   // The stack has only empty slots, and none twice.
   claim @vacant.size == @slots.size
-  claim every at in @size..@vacant.size {
+  claim every at in @count..@vacant.size {
     @vacant[at] < @slots.size and @slots[@vacant[at]] is none
   }
-  claim every later in @size..@vacant.size {
-    every at in @size..later { @vacant[at] != @vacant[later] }
+  claim every later in @count..@vacant.size {
+    every at in @count..later { @vacant[at] != @vacant[later] }
   }
 
 spec fn is_on(held: Entry?, lane: Int) -> Bool { held is some(entry) and entry.lane == lane }
@@ -91,20 +97,20 @@ internal spec fn Table.has_shape_of(self, other: Table) -> Bool {
 }
 
 internal spec fn Table.has_flows_of(self, other: Table) -> Bool {
-  @slots == other.slots and @size == other.size and @counts == other.counts
+  @slots == other.slots and @count == other.count and @counts == other.counts
 }
 
 // There's a bucket for each slot, so a full table's trees hold one flow on average.
 internal fn Table.new(key: Key, lane_count: Size, room: Size) -> Table {
   claim result.has_key(key) and result.lane_count() == lane_count and result.room() == room
-  claim result.count() == 0 and every id: FlowId { result.recall(id) is none }
+  claim result.count == 0 and every id: FlowId { result.recall(id) is none }
 
   Table {
     key,
     slots: List<Entry?>.filled(room, none),
     trees: Trees.new(bucket_count: max(room, 1), slot_count: room),
     vacant: List.filled_by(room, slot => Size(slot)),
-    size: 0,
+    count: 0,
     counts: List.filled(lane_count, Size(0)),
   }
 }
@@ -112,8 +118,6 @@ internal fn Table.new(key: Key, lane_count: Size, room: Size) -> Table {
 internal fn Table.room(self) -> Size { @slots.size }
 
 internal fn Table.lane_count(self) -> Size { @counts.size }
-
-internal fn Table.count(self) -> Size { @size }
 
 internal fn Table.count_on(self, lane: Size) -> Size {
   require lane < @lane_count()
@@ -149,7 +153,7 @@ internal fn Table.add(edit self, entry: Entry) -> Bool {
   require entry.lane < @lane_count()
   proved require @recall(entry.id) is none
 
-  claim result == (old @size < @room()) and @size == old @size + Int(result)
+  claim result == (old @count < @room()) and @count == old @count + Int(result)
   claim if result { @recall(entry.id) == entry } else { identical(self, old self) }
   claim every other: FlowId {
     other == entry.id or @recall(other) == (old self).recall(other)
@@ -157,11 +161,11 @@ internal fn Table.add(edit self, entry: Entry) -> Bool {
 
   claim @has_shape_of(old self)
 
-  if @size == @room() { return false }
-  slot = @vacant[@size]
+  if @count == @room() { return false }
+  slot = @vacant[@count]
   @trees.link(slot, entry.id.hashes(@key))
   @slots[slot] = entry
-  @size += 1
+  @count += 1
   @counts[entry.lane] += 1
   true
 }
@@ -176,7 +180,7 @@ internal fn Table.renew(edit self, slot: Size, lane: Size, time: Int) {
     other == was.id or @recall(other) == (old self).recall(other)
   }
 
-  claim @size == old @size and @has_shape_of(old self)
+  claim @count == old @count and @has_shape_of(old self)
 
   edit entry = @slots[slot] else never
   @counts[entry.lane] -= 1
@@ -195,13 +199,13 @@ internal fn Table.remove(edit self, slot: Size) {
     other == was.id or @recall(other) == (old self).recall(other)
   }
 
-  claim @size == old @size - 1 and @has_shape_of(old self)
+  claim @count == old @count - 1 and @has_shape_of(old self)
 
   entry = @slots[slot].take() else never
   @trees.unlink(slot)
-  @size -= 1
+  @count -= 1
   @counts[entry.lane] -= 1
-  @vacant[@size] = slot
+  @vacant[@count] = slot
 }
 
 // Removes every flow that passes the test, and returns how many did. It looks in every slot.
@@ -211,11 +215,11 @@ internal fn Table.remove_where(edit self, passes: pure fn(Entry) -> Bool) -> Siz
       == if (old self).recall(id) is some(entry) and not passes(entry) { some(entry) } else { none }
   }
 
-  claim result == old @size - @size and @has_shape_of(old self)
+  claim result == old @count - @count and @has_shape_of(old self)
 
-  size_before = @size
+  count_before = @count
   for slot in 0..@room() {
-    invariant @size <= size_before and @has_shape_of(old self)
+    invariant @count <= count_before and @has_shape_of(old self)
     invariant every at, held in old @slots {
       @slots[at] == if at < slot and held is some(entry) and passes(entry) { none } else { held }
     }
@@ -223,7 +227,7 @@ internal fn Table.remove_where(edit self, passes: pure fn(Entry) -> Bool) -> Siz
     if @is_filled(slot) and passes(@entry(slot)) { @remove(slot) }
   }
 
-  size_before - @size
+  count_before - @count
 }
 
 // Indexes the same flows under a new key, so that knowing the old one is no help to an attacker.

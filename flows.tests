@@ -28,7 +28,7 @@ test "a full table refuses another flow, and still finds its own under a new key
   expect not table.add(Entry { id: numbered(99), lane: 0, time: 0 })
 
   table.set_key(second_key())
-  expect table.count() == ids.size and table.count_on(0) == ids.size
+  expect table.count == ids.size and table.count_on(0) == ids.size
   expect table.slot_of(numbered(99)) is none
   for id in ids {
     expect table.slot_of(id) is some(slot) and table.entry(slot).id == id
@@ -52,7 +52,7 @@ fn Table.mean_steps(self, ids: [FlowId]) -> F64 { F64(ids.sum(id => @steps(id)))
 // A perfect hash would give 2.3 for a full table's own flows, and 1.7 for others. The keys are
 // fixed, so this can't fail by chance from one run to the next.
 fn Table.expect_short_walks(self, own: [FlowId]) {
-  expect @count() == @room()
+  expect @count == @room()
   expect @mean_steps(own) < 2.55
   expect @mean_steps(List.filled_by(2000, i => id_of(0, "stranger {i}"))) < 1.95
 }

@@ -1,7 +1,8 @@
 // The secret key, and the hashes that are made with it. Keep this module small, since it's the only
 // Stet code that can read a key. test/importer.sh fails if it offers anything new to other code.
 //
-// Any change to these hashes moves most of the flows on every port whose firmware is upgraded.
+// `digest` and `score` decide the lanes, so any change to either moves most of the flows on every
+// port whose firmware is upgraded. No lane depends on `index_hash`, which is free to change.
 
 import siphash
 
@@ -44,7 +45,7 @@ pub fn Key.new(bytes: [u8]) -> Key fails WrongKeySize | BlankKey {
 // keyed too, or an attacker could search for flows that share a digest, and so a lane.
 internal fn Key.digest(self, flow: [u8]) -> u64 { siphash.siphash(reveal @bytes, flow) }
 
-// Hashes a flow and its class for the table of remembered flows. No lane depends on this one.
+// Hashes a flow and its class for the table of remembered flows.
 internal fn Key.index_hash(self, dscp: u8, flow: [u8]) -> u64 {
   siphash.siphash13(reveal @bytes, u64(dscp), flow)
 }

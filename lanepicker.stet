@@ -403,7 +403,7 @@ pub fn Picker.flow_count(self) -> Size {
   claim never panics
   claim terminates
 
-  @flows.count()
+  @flows.count
 }
 
 // Returns how many flows are remembered on a lane, whether or not it's usable.
