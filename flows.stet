@@ -6,12 +6,16 @@ import ./trees { Trees }
 
 const max_flow_size = 40
 
+// The limit that README.md promises. Claims use this one and code uses the one above, on purpose,
+// so that a change to the code's limit fails their proofs.
+internal const promised_flow_size = 40
+
 // A flow's class and bytes. The size tells the zeros that end a flow from those that pad it.
 internal type FlowId { dscp: u8, size: u8, padded: [u8; max_flow_size] } where size <= max_flow_size
 
 // Returns none for a flow that's too long to be remembered.
 internal fn FlowId.of(dscp: u8, flow: [u8]) -> FlowId? {
-  claim (result is none) == (flow.size > 40)
+  claim (result is none) == (flow.size > promised_flow_size)
   claim if result is some(id) { id.dscp == dscp and id.padded[..id.size] == flow }
 
   if flow.size > max_flow_size { return none }

@@ -4,7 +4,7 @@ pub module
 
 must not panic
 
-import ./flows { Entry, FlowId, Table }
+import ./flows { Entry, FlowId, Table, promised_flow_size }
 import ./keys
 
 pub type Key = keys.Key
@@ -105,9 +105,10 @@ pub fn Picker.set_allowed(edit self, dscp: Dscp, lanes: [Int]) fails NoSuchLane 
 // Takes a lane out for every class. It's fine if the lane is already down.
 pub fn Picker.take_down(edit self, lane: Int) fails NoSuchLane {
   claim fails == not (old self).has_lane(lane)
-  claim if fails NoSuchLane { lane: named } { named == lane }
-  claim every each: Int { @is_up(each) == ((old self).is_up(each) and each != lane) }
-  claim identical(self, Picker { ..old self, up: @up }) and @up.size == old @up.size
+  claim if fails NoSuchLane { lane: named } { named == lane and identical(self, old self) }
+  claim if succeeds { not @is_up(lane) }
+  claim every other: Int { other == lane or @is_up(other) == (old self).is_up(other) }
+  claim identical(self, Picker { ..old self, up: @up })
 
   if not @has_lane(lane) { fail NoSuchLane { lane } }
   @up[lane] = false
@@ -116,12 +117,10 @@ pub fn Picker.take_down(edit self, lane: Int) fails NoSuchLane {
 // Puts a lane back, for the classes that allow it. It's fine if the lane is already up.
 pub fn Picker.bring_up(edit self, lane: Int) fails NoSuchLane {
   claim fails == not (old self).has_lane(lane)
-  claim if fails NoSuchLane { lane: named } { named == lane }
-  claim every each: Int {
-    @is_up(each) == ((old self).is_up(each) or (succeeds and each == lane))
-  }
-
-  claim identical(self, Picker { ..old self, up: @up }) and @up.size == old @up.size
+  claim if fails NoSuchLane { lane: named } { named == lane and identical(self, old self) }
+  claim if succeeds { @is_up(lane) }
+  claim every other: Int { other == lane or @is_up(other) == (old self).is_up(other) }
+  claim identical(self, Picker { ..old self, up: @up })
 
   if not @has_lane(lane) { fail NoSuchLane { lane } }
   @up[lane] = true
@@ -131,9 +130,10 @@ pub fn Picker.bring_up(edit self, lane: Int) fails NoSuchLane {
 // lane is already draining, or is down.
 pub fn Picker.start_draining(edit self, lane: Int) fails NoSuchLane {
   claim fails == not (old self).has_lane(lane)
-  claim if fails NoSuchLane { lane: named } { named == lane }
-  claim every each: Int {
-    @is_draining(each) == ((old self).is_draining(each) or (succeeds and each == lane))
+  claim if fails NoSuchLane { lane: named } { named == lane and identical(self, old self) }
+  claim if succeeds { @is_draining(lane) }
+  claim every other: Int {
+    other == lane or @is_draining(other) == (old self).is_draining(other)
   }
 
   claim identical(self, Picker { ..old self, draining: @draining })
@@ -145,9 +145,10 @@ pub fn Picker.start_draining(edit self, lane: Int) fails NoSuchLane {
 // Ends a drain. It's fine if the lane isn't draining, and one that's down stays down.
 pub fn Picker.stop_draining(edit self, lane: Int) fails NoSuchLane {
   claim fails == not (old self).has_lane(lane)
-  claim if fails NoSuchLane { lane: named } { named == lane }
-  claim every each: Int {
-    @is_draining(each) == ((old self).is_draining(each) and each != lane)
+  claim if fails NoSuchLane { lane: named } { named == lane and identical(self, old self) }
+  claim if succeeds { not @is_draining(lane) }
+  claim every other: Int {
+    other == lane or @is_draining(other) == (old self).is_draining(other)
   }
 
   claim identical(self, Picker { ..old self, draining: @draining })
@@ -247,7 +248,7 @@ pub fn Picker.place(edit self, dscp: Dscp, flow: [u8], time: Int) -> Placement? 
     match before.memory_of(dscp, flow) {
       some(was) if before.is_usable(dscp, was.lane) => outcome == :kept and lane == was.lane
       some(_) => outcome == :moved and lane == before.pick(dscp, flow)
-      none if flow.size <= 40 and before.flow_count() < before.room() =>
+      none if flow.size <= promised_flow_size and before.flow_count() < before.room() =>
         outcome == :new and lane == before.pick(dscp, flow)
       none => outcome == :unremembered and lane == before.pick(dscp, flow)
     }
@@ -300,7 +301,7 @@ pub fn Picker.restore(edit self, dscp: Dscp, flow: [u8], lane: Int, time: Int) -
   claim if succeeds {
     match known {
       some(was) => result == (was.lane == lane)
-      none => result == (flow.size <= 40 and before.flow_count() < before.room())
+      none => result == (flow.size <= promised_flow_size and before.flow_count() < before.room())
     }
   }
 
