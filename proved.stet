@@ -237,24 +237,27 @@ pub fn placing_strands_no_flow_and_opens_no_lane(
   }
 }
 
-// The other flow may differ only in its class, its size or one byte.
+// What can be done to one flow.
+pub type FlowCall = place(Int) | restore(Int, Int) | forget
+
+// The other flow may differ only in its class, its size or one byte. It holds whether or not the
+// call is refused.
 pub fn no_flow_disturbs_another(
   edit picker: Picker,
   dscp: Dscp,
   flow: [u8],
   other_class: Dscp,
   other: [u8],
-  is_forgotten: Bool,
-  time: Int,
+  call: FlowCall,
 ) {
   require dscp != other_class or flow != other
 
   claim picker.memory_of(dscp, flow) == (old picker).memory_of(dscp, flow)
 
-  if is_forgotten {
-    picker.forget(other_class, other)
-  } else {
-    _ = picker.place(other_class, other, time)
+  match call {
+    :place(time) => _ = picker.place(other_class, other, time)
+    :restore(lane, time) => _ = picker.restore(other_class, other, lane, time)
+    :forget => picker.forget(other_class, other)
   }
 }
 
@@ -276,23 +279,7 @@ pub fn restoring_moves_and_loses_no_flow(
   picker.restore(dscp, flow, lane, time)
 }
 
-// The other flow may differ only in its class, its size or one byte.
-pub fn restoring_disturbs_no_other_flow(
-  edit picker: Picker,
-  dscp: Dscp,
-  flow: [u8],
-  other_class: Dscp,
-  other: [u8],
-  lane: Int,
-  time: Int,
-) -> Bool {
-  require dscp != other_class or flow != other
-
-  claim picker.memory_of(dscp, flow) == (old picker).memory_of(dscp, flow)
-
-  picker.restore(other_class, other, lane, time)
-}
-
+// What can be done to a port's settings or its key.
 pub type Change =
   | allow(Dscp, List<Int>)
   | take_down(Int)
@@ -301,11 +288,7 @@ pub type Change =
   | stop_draining(Int)
   | set_key(Key)
 
-// It holds whether or not the change is refused.
-pub fn no_change_touches_a_remembered_flow(edit picker: Picker, change: Change) {
-  claim every id: FlowId { picker.recall(id) == (old picker).recall(id) }
-  claim picker.room() == (old picker).room()
-
+fn make_change(edit picker: Picker, change: Change) {
   match change {
     :allow(dscp, lanes) => picker.set_allowed(dscp, lanes)
     :take_down(lane) => picker.take_down(lane)
@@ -314,6 +297,14 @@ pub fn no_change_touches_a_remembered_flow(edit picker: Picker, change: Change) 
     :stop_draining(lane) => picker.stop_draining(lane)
     :set_key(key) => picker.set_key(key)
   }
+}
+
+// It holds whether or not the change is refused.
+pub fn no_change_touches_a_remembered_flow(edit picker: Picker, change: Change) {
+  claim every id: FlowId { picker.recall(id) == (old picker).recall(id) }
+  claim picker.room() == (old picker).room()
+
+  make_change(edit picker, change)
 }
 
 // This uses only the answers that a caller sees, so it doesn't depend on what `recall` says.
@@ -328,7 +319,7 @@ pub fn a_running_flow_stays_while_its_lane_is_usable(
   claim succeeds and result
 
   first = picker.place(dscp, flow, time) else return true
-  no_change_touches_a_remembered_flow(edit picker, change) catch _ {}
+  make_change(edit picker, change) catch _ {}
   if first.outcome == :unremembered or not picker.is_usable(dscp, first.lane) { return true }
   picker.place(dscp, flow, later) == Placement { lane: first.lane, outcome: :kept }
 }
@@ -348,7 +339,7 @@ pub fn a_restored_flow_is_kept_exactly_if_its_lane_is_usable(
   claim succeeds and result
 
   if not picker.restore(dscp, flow, lane, time) { return true }
-  no_change_touches_a_remembered_flow(edit picker, change) catch _ {}
+  make_change(edit picker, change) catch _ {}
   is_usable = picker.is_usable(dscp, lane)
   placement = picker.place(dscp, flow, later) else return not is_usable
   if is_usable { placement == Placement { lane, outcome: :kept } } else { placement.lane != lane }
