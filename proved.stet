@@ -5,6 +5,8 @@ import siphash
 import ./flows { FlowId }
 import ./lanepicker { Dscp, Key, Picker, Placement }
 
+// ---- Which lane `pick` gives ----
+
 // The score that README.md describes, from the definition of SipHash. It mustn't call the hashes in
 // keys.stet, since it's what checks them.
 spec fn documented_score(key_bytes: [u8; 16], flow: [u8], lane: Int) -> u64 {
@@ -60,6 +62,8 @@ pub proof fn same_lanes_give_the_same_answer(
   // The reverse holds too, and two different lanes never rank equally.
   prove if b.pick(b_class, flow) is some(lane) { a.is_usable(a_class, lane) }
 }
+
+// ---- Which flows a change of settings moves ----
 
 // This covers any number of lanes, whether they went down or the class lost the right to them.
 pub proof fn a_flow_keeps_a_lane_that_remains(
@@ -174,6 +178,8 @@ pub fn changing_a_class_moves_no_other_class(
   picker.pick(dscp, flow) == before
 }
 
+// ---- Changing the key ----
+
 // `twin` is any port that has the new key, the same usable lanes and the same drains, such as one
 // that was just made.
 pub fn a_new_key_answers_as_a_new_port_would(
@@ -220,6 +226,8 @@ pub fn a_new_key_strands_no_flow_and_opens_no_lane(
   }
 }
 
+// ---- Remembered flows ----
+
 // It's judged by the settings from before the call.
 pub fn placing_strands_no_flow_and_opens_no_lane(
   edit picker: Picker,
@@ -259,24 +267,6 @@ pub fn no_flow_disturbs_another(
     :restore(lane, time) => _ = picker.restore(other_class, other, lane, time)
     :forget => picker.forget(other_class, other)
   }
-}
-
-// It holds for any flow that's remembered, even the one that's being restored, and whether or not
-// the call is refused.
-pub fn restoring_moves_and_loses_no_flow(
-  edit picker: Picker,
-  dscp: Dscp,
-  flow: [u8],
-  lane: Int,
-  time: Int,
-) -> Bool {
-  claim every id: FlowId {
-    if (old picker).recall(id) is some(was) {
-      picker.recall(id) is some(now) and now.lane == was.lane
-    }
-  }
-
-  picker.restore(dscp, flow, lane, time)
 }
 
 // What can be done to a port's settings or its key.
@@ -324,7 +314,27 @@ pub fn a_running_flow_stays_while_its_lane_is_usable(
   picker.place(dscp, flow, later) == Placement { lane: first.lane, outcome: :kept }
 }
 
-// This too uses only a caller's answers. The change may be the one that makes the lane usable.
+// ---- Restoring flows ----
+
+// It holds for any flow that's remembered, even the one that's being restored, and whether or not
+// the call is refused.
+pub fn restoring_moves_and_loses_no_flow(
+  edit picker: Picker,
+  dscp: Dscp,
+  flow: [u8],
+  lane: Int,
+  time: Int,
+) -> Bool {
+  claim every id: FlowId {
+    if (old picker).recall(id) is some(was) {
+      picker.recall(id) is some(now) and now.lane == was.lane
+    }
+  }
+
+  picker.restore(dscp, flow, lane, time)
+}
+
+// This uses only a caller's answers. The change may be the one that makes the lane usable.
 pub fn a_restored_flow_is_kept_exactly_if_its_lane_is_usable(
   edit picker: Picker,
   dscp: Dscp,
@@ -365,6 +375,8 @@ pub fn a_flow_is_not_idle_until_both_of_its_times_are(
   picker.forget_before(cutoff)
   picker.place(dscp, flow, cutoff) == Placement { lane: first.lane, outcome: :kept }
 }
+
+// ---- Panics and hangs ----
 
 // Each of these calls returns or is refused, whatever it's given. `must not panic` doesn't say so,
 // since it lets a call panic on a `require` of its own. They're separate laws so that each call

@@ -3,7 +3,7 @@
 
 part of trees
 
-// Hashes and their digits
+// ---- Hashes and their digits ----
 
 // Returns the digits of a hash that are left after some steps.
 spec fn route_at(hash: u64, depth: Int) -> u64 {
@@ -47,7 +47,7 @@ proof fn digits_decide_route(a: u64, b: u64, depth: Int) {
   }
 }
 
-// Where slots are
+// ---- Where slots are ----
 
 // The depth of a slot that isn't linked.
 const unlinked = -1
@@ -130,7 +130,7 @@ proof fn Trees.heir_fits_place(self, slot: Int, heir: Int) {
   }
 }
 
-// Edges
+// ---- Edges ----
 
 // A search for this hash comes to this edge after this many steps.
 spec fn Trees.leads_to(self, hash: u64, depth: Int, edge: Edge) -> Bool {
@@ -183,7 +183,7 @@ proof fn Trees.ends_the_way(self, hash: u64, depth: Int, edge: Edge) {
   }
 }
 
-// Walks
+// ---- Walks ----
 
 spec fn Trees.is_walk(self, walk: Walk, hash: u64, depth: Int) -> Bool {
   @leads_to(hash, depth, walk.edge)
