@@ -8,8 +8,8 @@ fn id_of(dscp: u8, flow: [u8]) -> FlowId { FlowId.of(dscp, flow) else panic("the
 
 fn numbered(number: Size) -> FlowId { id_of(0, u64(number).be_bytes()) }
 
-fn full_table(ids: [FlowId]) -> Table {
-  var table = Table.new(first_key(), lane_count: 1, room: ids.size)
+fn full_table(key: Key, ids: [FlowId]) -> Table {
+  var table = Table.new(key, lane_count: 1, room: ids.size)
   for id in ids { expect table.add(Entry { id, lane: 0, time: 0 }) }
   table
 }
@@ -24,7 +24,7 @@ test "flows differ by their class, their size or any one byte" {
 
 test "a full table refuses another flow, and still finds its own under a new key" {
   ids = List.filled_by(each(0, 1, 7, 64), i => numbered(i))
-  var table = full_table(ids)
+  var table = full_table(first_key(), ids)
   expect not table.add(Entry { id: numbered(99), lane: 0, time: 0 })
 
   table.set_key(second_key())
@@ -59,19 +59,19 @@ fn Table.expect_short_walks(self, own: [FlowId]) {
 
 test "a full table's walks stay short as its room grows" {
   ids = List.filled_by(each(256, 1000, 16_384), i => numbered(i))
-  full_table(ids).expect_short_walks(ids)
+  full_table(first_key(), ids).expect_short_walks(ids)
 }
 
 test "the same bytes in every class don't lengthen each other's walks" {
   ids = List.filled_by(4096, i => id_of(u8(i % 64), u64(i / 64).be_bytes()))
-  full_table(ids).expect_short_walks(ids)
+  full_table(first_key(), ids).expect_short_walks(ids)
 }
 
 test "a new key scatters the flows that were crafted to share a few trees under the old one" {
   key = first_key()
   candidates = List.filled_by(100_000, i => numbered(i))
   crafted = copy candidates.filter(id => id.hashes(key).all(hash => hash >> 60 == 0))[..256]
-  var table = full_table(crafted)
+  var table = full_table(key, crafted)
   expect table.mean_steps(crafted) > 6.0
 
   table.set_key(second_key())
@@ -80,7 +80,7 @@ test "a new key scatters the flows that were crafted to share a few trees under 
 
 test "walks stay short after every flow has been replaced many times" {
   var ids = List.filled_by(1000, i => numbered(i))
-  var table = full_table(ids)
+  var table = full_table(first_key(), ids)
   for turn in 0..50_000 {
     at = turn * 37 % 1000
     table.remove(table.slot_of(ids[at]) else panic("the flow is remembered"))
@@ -105,9 +105,8 @@ fn expect_no_slow_flow(
   swaps_per_round: Size,
   drops_fastest: Bool,
 ) {
-  var table = Table.new(key, lane_count: 1, room), held = List.filled_by(room, i => numbered(i))
-  for id in held { expect table.add(Entry { id, lane: 0, time: 0 }) }
-
+  var held = List.filled_by(room, i => numbered(i))
+  var table = full_table(key, held)
   var untried = room * class_count
   for _ in 0..(2 * room).ceil_div(swaps_per_round) {
     var tried = List.filled_by(tries * room, i => {

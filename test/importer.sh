@@ -3,17 +3,7 @@
 # that choosing a lane, placing, restoring, forgetting and counting stay off the heap.
 set -eu
 
-package=$PWD
-project=$(mktemp -d)
-trap 'rm -rf "$project"' EXIT
-cd "$project"
-stet new . tool empty >/dev/null
-stet add "$package" net/lanepicker >/dev/null
-
-fail() {
-  echo "$1" >&2
-  exit 1
-}
+. test/shared/new_project.sh
 
 # The compiler can't tell whether a new function gives the key away, so all that can reach the key
 # is listed. The whole listing has to match, so this also fails if `stet doc` changes its layout.

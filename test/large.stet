@@ -1,18 +1,34 @@
 // Takes a lane down and changes the key, under a million flows on a usual port, and under fewer on
 // one far wider than that. It does both with remembered flows too, drains a lane, and restarts.
 
-import lanepicker { Key, Outcome, Picker }
+import lanepicker { Dscp, Key, Outcome, Picker }
+
+// Every flow here is of the highest class that there is.
+const last_class: Dscp = 63
+
+fn first_key() -> Key { Key.new("only for testing") }
+
+fn second_key() -> Key { Key.new("also for testing") }
+
+fn allow_every_lane(edit picker: Picker, lane_count: Size) {
+  picker.set_allowed(last_class, List.filled_by(lane_count, lane => lane))
+}
+
+fn open_port(key: Key, lane_count: Size, room: Size = 0) -> Picker {
+  var picker = Picker.new(key, lane_count, room)
+  allow_every_lane(edit picker, lane_count)
+  picker
+}
 
 fn check_take_down(lane_count: Size, flow_count: Size) {
-  var picker = Picker.new(Key.new("only for testing"), lane_count)
-  picker.set_allowed(63, List.filled_by(lane_count, lane => lane))
-  before = List.filled_by(flow_count, i => picker.pick(63, u64(i).be_bytes()))
+  var picker = open_port(first_key(), lane_count)
+  before = List.filled_by(flow_count, i => picker.pick(last_class, u64(i).be_bytes()))
   downed = before[0] else panic("no lane, though all are up")
   picker.take_down(downed)
 
   var moved = 0
   for i, lane in before {
-    now = picker.pick(63, u64(i).be_bytes()) else panic("no lane, though only one is down")
+    now = picker.pick(last_class, u64(i).be_bytes()) else panic("no lane, though only one is down")
     if (now != lane) != (lane == downed) { panic("flow {i} is on the wrong lane") }
     if now != lane { moved += 1 }
   }
@@ -21,20 +37,21 @@ fn check_take_down(lane_count: Size, flow_count: Size) {
 }
 
 fn port_with_lane_0_down(key: Key, lane_count: Size) -> Picker {
-  var picker = Picker.new(key, lane_count)
-  picker.set_allowed(63, List.filled_by(lane_count, lane => lane))
+  var picker = open_port(key, lane_count)
   picker.take_down(0)
   picker
 }
 
 fn check_key_change(lane_count: Size, flow_count: Size) {
-  new_key = Key.new("also for testing")
+  new_key = second_key()
   new_port = port_with_lane_0_down(new_key, lane_count)
-  var picker = port_with_lane_0_down(Key.new("only for testing"), lane_count)
+  var picker = port_with_lane_0_down(first_key(), lane_count)
   picker.set_key(new_key)
   for i in 0..flow_count {
     flow = u64(i).be_bytes()
-    if picker.pick(63, flow) != new_port.pick(63, flow) { panic("flow {i} is on the wrong lane") }
+    if picker.pick(last_class, flow) != new_port.pick(last_class, flow) {
+      panic("flow {i} is on the wrong lane")
+    }
   }
 }
 
@@ -47,27 +64,27 @@ fn long_flow(number: Int) -> [u8; 40] {
 
 // Places a flow, with its number as the time, and returns its lane.
 fn expect_placed(edit picker: Picker, number: Int, expected: Outcome) -> Int {
-  placement = picker.place(63, long_flow(number), number) else panic("flow {number} has no lane")
+  placement =
+    picker.place(last_class, long_flow(number), number) else panic("flow {number} has no lane")
   if placement.outcome != expected { panic("flow {number} is {placement.outcome.name}") }
   placement.lane
 }
 
 fn check_full_room(lane_count: Size, room: Size) {
-  var picker = Picker.new(Key.new("only for testing"), lane_count, room)
-  picker.set_allowed(63, List.filled_by(lane_count, lane => lane))
+  var picker = open_port(first_key(), lane_count, room)
   lanes = List.filled_by(room, i => expect_placed(edit picker, i, :new))
   _ = expect_placed(edit picker, room, :unremembered)
 
   drained = lanes[0]
   picker.start_draining(drained)
-  picker.set_key(Key.new("also for testing"))
+  picker.set_key(second_key())
   for i, lane in lanes {
     if expect_placed(edit picker, i, :kept) != lane { panic("flow {i} is on the wrong lane") }
   }
 
   // Every flow is replaced by a new one, while the room stays full.
   for i in 0..room {
-    if not picker.forget(63, long_flow(i)) { panic("flow {i} was lost") }
+    if not picker.forget(last_class, long_flow(i)) { panic("flow {i} was lost") }
     _ = expect_placed(edit picker, room + i, :new)
   }
 
@@ -81,26 +98,31 @@ fn check_full_room(lane_count: Size, room: Size) {
 
 // The flows that left a lane while it was down are the ones that a new port would move.
 fn check_restart(lane_count: Size, room: Size) {
-  key = Key.new("only for testing")
+  key = first_key()
   old_port = port_with_lane_0_down(key, lane_count)
-  lanes = List.filled_by(room, i => old_port.pick(63, long_flow(i)) else panic("only 0 is down"))
+  lanes =
+    List.filled_by(room, i => old_port.pick(last_class, long_flow(i)) else panic("only 0 is down"))
 
   var picker = Picker.new(key, lane_count, room)
   for i, lane in lanes {
-    if not picker.restore(63, long_flow(i), lane, time: i) { panic("flow {i} wasn't restored") }
+    if not picker.restore(last_class, long_flow(i), lane, time: i) {
+      panic("flow {i} wasn't restored")
+    }
   }
 
-  if picker.restore(63, long_flow(room), lane: 0, time: 0) { panic("the room isn't full") }
+  if picker.restore(last_class, long_flow(room), lane: 0, time: 0) { panic("the room isn't full") }
 
   // The same flows are read back again, with a time that's earlier than any of theirs.
   for i, lane in lanes {
-    if not picker.restore(63, long_flow(i), lane, time: -1) { panic("flow {i} was turned down") }
+    if not picker.restore(last_class, long_flow(i), lane, time: -1) {
+      panic("flow {i} was turned down")
+    }
   }
 
   if picker.forget_before(0) != 0 { panic("a flow's time went back") }
   if picker.flow_count() != room or picker.flow_count_on(0) != 0 { panic("the counts are wrong") }
 
-  picker.set_allowed(63, List.filled_by(lane_count, lane => lane))
+  allow_every_lane(edit picker, lane_count)
   for i, lane in lanes {
     if expect_placed(edit picker, i, :kept) != lane { panic("flow {i} is on the wrong lane") }
   }

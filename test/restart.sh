@@ -2,12 +2,7 @@
 # Copies README.md's restart into a new project, as a user would, and tests it there.
 set -eu
 
-package=$PWD
-project=$(mktemp -d)
-trap 'rm -rf "$project"' EXIT
-cd "$project"
-stet new . tool empty >/dev/null
-stet add "$package" net/lanepicker >/dev/null
+. test/shared/new_project.sh
 
 sed -n '/^### Restarting/,/^```$/p' "$package/README.md" | sed '1,/^```stet$/d; $d' >src/restart.stet
 
@@ -68,4 +63,4 @@ test "whatever is read back, each record is either reloaded or reported" (
   }
 }
 END
-stet test >test.log 2>&1 || { cat test.log >&2; exit 1; }
+stet test >test.log 2>&1 || fail "$(cat test.log)"

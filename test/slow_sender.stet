@@ -1,5 +1,12 @@
-// A sender who has no key times bursts of packets, and fills the room with its slowest flows, by
-// the steps in the second review in REVIEWS.md. No jitter is added, which only helps the sender.
+// A sender who has no key times bursts of packets, and fills the room with its slowest flows. It
+// starts with a room full of ordinary flows, and then repeats these steps:
+// 1. It times a burst from each of many untried flows, and keeps a shortlist of the slowest.
+// 2. It times those five times more with longer bursts, and chooses those that stay slowest.
+// 3. It lets as many ordinary flows go idle, and sends the chosen ones in their place.
+//
+// Each round chooses half as many flows as it already has. An index whose slow flows slow each
+// other down would let it raise their cost in step with the room. No jitter is added to the
+// timings, which only helps the sender.
 
 import lanepicker { Key, Picker, Placement }
 
