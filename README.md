@@ -134,6 +134,18 @@ fn restart(stored_key: [u8], down: [Int], draining: [Int], read_back: [Running],
   picker.set_allowed(46, [5, 6, 7])
   picker
 }
+
+fn main() {
+  // Real firmware reads these from its storage and its hardware.
+  stored_key = Random.bytes(16)
+  read_back = [
+    Running { dscp: 46, flow: "a good record".bytes, lane: 5 },
+    Running { dscp: 46, flow: "a bad record".bytes, lane: 8 },
+  ]
+
+  picker = restart(stored_key, down: [6], draining: [7], read_back, now: 0)
+  Console.print("flows on lane 5: {picker.flow_count_on(5)}")
+}
 ```
 
 The lane may be draining, down or not yet allowed. A restored flow is like any other remembered one, and is judged when it's next placed, so finish loading the settings before you place any. A lane that the port doesn't have is refused with `NoSuchLane`, so catch that for each record, or one bad record costs you the whole port.

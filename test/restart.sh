@@ -4,9 +4,9 @@ set -eu
 
 . test/shared/new_project.sh
 
-sed -n '/^### Restarting/,/^```$/p' "$package/README.md" | sed '1,/^```stet$/d; $d' >src/restart.stet
+sed -n '/^### Restarting/,/^```$/p' "$package/README.md" | sed '1,/^```stet$/d; $d' >src/main.stet
 
-cat >src/restart.tests <<'END'
+cat >src/main.tests <<'END'
 import net/lanepicker { Placement }
 import system { FakeStdout }
 
