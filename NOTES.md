@@ -34,8 +34,10 @@
 - Taking a lane down, bringing it up, and starting or stopping its drain succeed and do nothing if
   it's already so. They aren't counted, so one `bring_up` undoes any number of `take_down`s.
 - A lane that's down may be drained, or allowed to a class, and it stays down.
+- A lane that the port doesn't have counts no flows, and is neither up nor draining.
 - Listing a lane twice for a class gives it no extra share of the flows.
-- A time is any Int, and may be negative or earlier than the last one given.
+- A time is any Int, and may be negative or earlier than the last one given. An earlier one counts
+  as a late packet, and never as a clock that has wrapped.
 - Forgetting a flow of over 40 bytes answers that it wasn't remembered.
 - `restore` refuses a lane that the port doesn't have even if the room is full or the flow is too
   long.
