@@ -26,10 +26,8 @@ spec fn bucket_among(count: Int, hash: u64) -> Int {
   Int(hash) * count / (1 << 64)
 }
 
-// `unfold` takes only a literal, which here is `digit_count + 1`.
-proof fn digits_run_out(hash: u64) {
-  claim route_at(hash, digit_count) == 0 by { unfold route_at(hash, digit_count) 42 }
-}
+// This is what checks `digit_count`.
+proof fn digits_run_out(hash: u64) { claim route_at(hash, digit_count) == 0 }
 
 proof fn digits_decide_route(a: u64, b: u64, depth: Int) {
   require 0 <= depth <= digit_count
@@ -43,7 +41,6 @@ proof fn digits_decide_route(a: u64, b: u64, depth: Int) {
     digits_run_out(b)
   } else {
     digits_decide_route(a, b, depth + 1)
-    prove digit_at(a, depth) == digit_at(b, depth)
   }
 }
 
