@@ -33,8 +33,9 @@ pub data Placement { lane: Int, outcome: Outcome }
 
 // One port's lanes, which are numbered from 0. `up` and `draining` are indexed by lane, and
 // `allowed` by class. Unlike a claim, the `where` spares `pick` a bounds check for each lane. The
-// port's key is in `flows`, whose index has to change whenever the key does.
-pub type Picker { up: List<Bool>, draining: List<Bool>, allowed: List<List<Int>>, flows: Table }
+// port's key is in `flows`, whose index has to change whenever the key does. With the key first
+// there, and `flows` first here, scoring a lane needn't work out its address.
+pub type Picker { flows: Table, up: List<Bool>, draining: List<Bool>, allowed: List<List<Int>> }
   where draining.size == up.size
   claim @flows.lane_count() == @up.size
   claim @allowed.size == class_count
@@ -61,10 +62,10 @@ pub fn Picker.new(key: Key, lane_count: Size, room: Size = 0) -> Picker {
   claim every id: FlowId { result.recall(id) is none }
 
   Picker {
+    flows: Table.new(key, lane_count, room),
     up: List.filled(lane_count, true),
     draining: List.filled(lane_count, false),
     allowed: List.filled(class_count, List<Int>()),
-    flows: Table.new(key, lane_count, room),
   }
 }
 

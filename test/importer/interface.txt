@@ -7,7 +7,7 @@ pub data NoSuchLane { lane: Int }
 pub NoSuchLane is Shown
 pub type Outcome =
 pub data Placement { lane: Int, outcome: Outcome }
-pub type Picker { up: List<Bool>, draining: List<Bool>, allowed: List<List<Int>>, flows: Table }
+pub type Picker { flows: Table, up: List<Bool>, draining: List<Bool>, allowed: List<List<Int>> }
 pub fn Picker.new(key: Key, lane_count: Size, room: Size = 0) -> Picker
 pub fn Picker.has_lane(self, lane: Int) -> Bool
 pub fn Picker.is_up(self, lane: Int) -> Bool
