@@ -20,8 +20,8 @@
 10. Room for N holds any N flows of up to 40 bytes, and the counts of remembered flows are exact.
     Two flows are the same only if their class and all their bytes are.
 11. Restoring a flow changes no setting and no other flow. If it isn't restored, nothing changes.
-12. Choosing a lane, placing, restoring, forgetting and counting never allocate or free memory, never
-    panic and always end.
+12. Choosing a lane, placing, restoring, forgetting and counting never allocate or free memory,
+    never panic and always end.
 13. Placing, restoring or forgetting one flow takes no more steps on average as the room grows, even
     when it's full or after long use. A sender without the port's present key can't make a flow's
     cost grow in step with the room, even with exact timings, and the firmware needn't do anything.
